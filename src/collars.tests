@@ -1,0 +1,25 @@
+// Makes the files that a collar would, for the other tests.
+import half { F16 }
+import ./vec3 { Vec3 }
+
+// 2027-01-07 00:00 UTC.
+pub const midnight = 1_799_280_000_000
+
+pub const upright = Vec3 { x: 0.0, y: 0.0, z: 1.0 }
+
+pub fn record(time: Int, acceleration: Vec3) -> List<u8> {
+  var bytes = List<u8>()
+  bytes.put_le64(u64(time))
+  for reading in [acceleration.x, acceleration.y, acceleration.z] {
+    bytes.put_le16(F16.from_f64(reading).bits())
+  }
+
+  bytes
+}
+
+// A cow that stands still from midnight, at ten records a second.
+pub fn standing(records: Int) -> List<u8> {
+  var file = List<u8>()
+  for index in 0..records { file.append(record(midnight + index * 100, upright)) }
+  file
+}
