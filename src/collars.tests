@@ -23,3 +23,14 @@ pub fn standing(records: Int) -> List<u8> {
   for index in 0..records { file.append(record(midnight + index * 100, upright)) }
   file
 }
+
+// A minute's recording from `start`, at four records a second, with up to 60 jolts in it.
+pub fn minute(start: Int, steps: Int) -> List<u8> {
+  var file = List<u8>()
+  for index in 0..240 {
+    is_jolt = index % 4 == 2 and index / 4 < steps
+    file.append(record(start + index * 250, upright * if is_jolt { 1.5 } else { 1.0 }))
+  }
+
+  file
+}

@@ -1,0 +1,77 @@
+import math { tau }
+import random
+import ./collars { midnight, minute, record, standing, upright }
+import ./vec3 { Vec3 }
+
+const first_hour = midnight / hour_ms
+
+fn tally_of(file: [u8]) -> Tally {
+  measure(file).hours.get(first_hour) else panic("nothing was recorded")
+}
+
+expect measure([]) == Download { hours: Map(), skipped_records: 0, damage: none }
+expect tally_of(standing(101)) == Tally { steps: 0, recorded_ms: 10_000 }
+
+test "a noisy walk gives one step for each bounce, at any rate and however the collar hangs" {
+  interval_ms = each(10, 40, 100)
+  up = each(upright, Vec3 { x: -0.6, y: 0.0, z: -0.8 })
+  var file = List<u8>(), rng = random.new(1)
+  for index in 0..30_000 / interval_ms {
+    time = index * interval_ms
+    bounce = -0.3 * (tau * F64(time) / 1000.0).sin()
+    noise = (rng.float() - 0.5) * 0.08
+    file.append(record(midnight + time, up * (1.0 + bounce + noise)))
+  }
+
+  expect tally_of(file).steps == 30
+}
+
+test "lowering and raising her head is not walking" {
+  var file = List<u8>()
+  for index in 0..600 {
+    angle = 0.6 * (1.0 - (tau * F64(index) / 200.0).cos())
+    file.append(record(midnight + index * 100, Vec3 { x: angle.sin(), y: 0.0, z: angle.cos() }))
+  }
+
+  expect tally_of(file).steps == 0
+}
+
+test "steps go to the hour that they're taken in" {
+  hours = measure(minute(midnight - 60_000, 7) + minute(midnight, 9)).hours
+  expect hours == Map.of_pairs([
+    (first_hour - 1, Tally { steps: 7, recorded_ms: 59_750 }),
+    (first_hour, Tally { steps: 9, recorded_ms: 60_000 }),
+  ])
+}
+
+test "a break isn't recorded time, whichever way the clock jumps" {
+  resumed = each(midnight, midnight + 1_200_000)
+  file = minute(midnight + 600_000, 7) + minute(resumed, 9)
+  expect tally_of(file) == Tally { steps: 16, recorded_ms: 119_500 }
+}
+
+test "a reading that isn't a number is skipped, and later steps still count" {
+  bad = Vec3 { x: 0.0, y: each(F64.nan(), F64.infinity()), z: 1.0 }
+  file = minute(midnight, 7) + record(midnight + 59_900, bad) + minute(midnight + 60_000, 9)
+  expect measure(file).skipped_records == 1
+  expect tally_of(file) == Tally { steps: 16, recorded_ms: 119_750 }
+}
+
+test "steps before a record of the wrong length count, and none after it" {
+  file = minute(midnight, 7) + [1, 2, 3] + minute(midnight + 60_000, 9)
+  expect measure(file).damage?.offset == 240 * 14
+  expect tally_of(file).steps == 7
+}
+
+test "any readings at any intervals can be measured" (samples: List<(i16, u16, u16, u16)>) {
+  var file = List<u8>(), time = midnight
+  for (interval_ms, x, y, z) in samples {
+    time += interval_ms
+    file.put_le64(u64(time))
+    for bits in [x, y, z] { file.put_le16(bits) }
+  }
+
+  download = measure(file)
+  expect download.damage is none
+  expect 2 * download.hours.values().sum(tally => tally.steps) <= samples.size
+}
