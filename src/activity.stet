@@ -9,7 +9,7 @@ pub const hour_ms = 3_600_000
 const longest_interval_ms = 1000
 
 // Hours since 1970 UTC. Unlike local hours, these never skip or repeat.
-pub type Hour = Int
+pub type Hour = Int where 0 <= it < records.end_of_time_ms / hour_ms
 
 // No file can hold this many steps. The bound keeps a damaged history from overflowing a rate.
 pub type Steps = Int where 0 <= it <= 1 << 40

@@ -6,7 +6,7 @@ import ./vec3 { Vec3 }
 pub const record_size = 14
 
 // The start of the year 9999, so that every hour can be shown as a date in any time zone.
-const end_of_time_ms = 253_370_764_800_000
+pub const end_of_time_ms = 253_370_764_800_000
 
 // Reading a timestamp from the wrong offset moves it by decades, which no collar's pause explains.
 const longest_pause_ms = 366 * 24 * 3_600_000
