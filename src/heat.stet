@@ -1,0 +1,143 @@
+// Decides whether a cow looks to be coming into heat.
+import ./activity { Hour }
+import ./baseline { Days, Rate, earlier_rates, rate_at, usual_rate }
+import ./history { History }
+
+// A shorter burst is more likely to be a walk to a new field, or a late milking.
+pub const least_spell_hours = 3
+
+// At night her usual rate is so low that getting up for a drink would double it.
+const least_rise: Rate = 100
+
+pub type Percent = Int where 1 <= it <= 1000
+
+pub data Policy { window: Days, min_days: Days, rise_percent: Percent }
+
+// A run of raised hours.
+pub data Spell { first: Hour, last: Hour }
+
+pub type Verdict =
+  | in_heat(List<Spell>)
+  | not_yet_assessable(baseline_days: Size)
+  | too_little_recorded
+  | no_sign(assessed_hours: Size)
+
+// Her steps an hour, and her baseline's.
+pub data Comparison { rate: Rate, usual: Rate }
+
+// Returns none if too little of the hour was recorded, or if it has too few baseline days.
+pub fn compare(history: History, hour: Hour, policy: Policy) -> Comparison? {
+  rate = try rate_at(history, hour)
+  earlier = earlier_rates(history, hour, policy.window)
+  if earlier.size < policy.min_days { return none }
+  Comparison { rate, usual: usual_rate(earlier) }
+}
+
+spec fn exceeds_baseline(history: History, hour: Hour, policy: Policy) -> Bool {
+  rate = rate_at(history, hour) else return false
+  earlier = earlier_rates(history, hour, policy.window)
+  earlier.size >= policy.min_days
+    and rate >= usual_rate(earlier) + 100
+    and rate * 100 >= usual_rate(earlier) * (100 + policy.rise_percent)
+}
+
+fn is_raised(history: History, hour: Int, policy: Policy) -> Bool {
+  claim result == (Hour.of(hour) is some(valid) and exceeds_baseline(history, valid, policy))
+
+  valid = Hour.of(hour) else return false
+  Comparison { rate, usual } = compare(history, valid, policy) else return false
+  rise = rate - usual
+  rise >= least_rise and rise * 100 >= usual * policy.rise_percent
+}
+
+// Returns the whole run of raised hours that this one is in, if it's long enough. The run may reach
+// into her other downloads.
+fn spell_around(history: History, hour: Hour, policy: Policy) -> Spell? {
+  claim if result is some(spell) {
+    spell.first <= hour <= spell.last and is_spell(history, spell, policy)
+  }
+
+  claim if is_in_three_raised_hours(history, hour, policy) { result is not none }
+
+  if not is_raised(history, hour, policy) { return none }
+  var first = hour, last = hour
+  while is_raised(history, first - 1, policy) { first -= 1 }
+  while is_raised(history, last + 1, policy) { last += 1 }
+  if last - first + 1 < least_spell_hours { return none }
+  Spell { first, last }
+}
+
+spec fn is_spell(history: History, spell: Spell, policy: Policy) -> Bool {
+  spell.last - spell.first >= 2
+    and (every hour in spell.first..=spell.last { is_raised(history, hour, policy) })
+    and not is_raised(history, spell.first - 1, policy)
+    and not is_raised(history, spell.last + 1, policy)
+}
+
+spec fn is_in_three_raised_hours(history: History, hour: Hour, policy: Policy) -> Bool {
+  any first in hour - 2..=hour {
+    is_raised(history, first, policy)
+      and is_raised(history, first + 1, policy)
+      and is_raised(history, first + 2, policy)
+  }
+}
+
+// Judges the hours of a download, which has to be in the history already.
+pub fn assess(history: History, hours: [Hour], policy: Policy) -> Verdict {
+  // With too few baseline days she's not yet assessable, whatever she did.
+  claim (result is :not_yet_assessable(_))
+    == (not hours.is_empty() and every hour in hours {
+      earlier_rates(history, hour, policy.window).size < policy.min_days
+    })
+
+  // She's flagged only for whole runs of three or more raised hours that reach into the download.
+  claim if result is :in_heat(spells) {
+    not spells.is_empty() and every spell in spells {
+      is_spell(history, spell, policy) and any hour in hours { spell.first <= hour <= spell.last }
+    }
+  }
+
+  // No such run is missed.
+  claim every hour in hours {
+    if is_in_three_raised_hours(history, hour, policy) {
+      result is :in_heat(spells) and any spell in spells { spell.first <= hour <= spell.last }
+    }
+  }
+
+  day_counts = hours.map(hour => earlier_rates(history, hour, policy.window).size)
+  baseline_days = day_counts.max() else return :too_little_recorded
+  if baseline_days < policy.min_days { return :not_yet_assessable(baseline_days) }
+
+  var spells = hours.sorted().filter_map(hour => spell_around(history, hour, policy))
+  spells.dedup()
+  if not spells.is_empty() { return :in_heat(spells) }
+
+  assessed_hours = hours.count(hour => compare(history, hour, policy) is not none)
+  if assessed_hours < least_spell_hours { :too_little_recorded } else { :no_sign(assessed_hours) }
+}
+
+// The two harms, stated without the median or the margins. A cow that's no busier than on half of
+// her baseline days raises no alarm.
+pub proof fn an_ordinary_hour_is_not_raised(
+  history: History,
+  hour: Hour,
+  policy: Policy,
+  rate: Rate,
+) {
+  require rate_at(history, hour) == rate
+
+  spec earlier = earlier_rates(history, hour, policy.window)
+  claim if 2 * earlier.count(other => other >= rate) >= earlier.size {
+    not is_raised(history, hour, policy)
+  }
+}
+
+// With a rise of up to 100%, a cow that walks at twice her busiest baseline day's pace is noticed.
+pub proof fn a_plain_rise_is_raised(history: History, hour: Hour, policy: Policy, rate: Rate) {
+  require rate_at(history, hour) == rate, rate >= 200, policy.rise_percent <= 100
+
+  spec earlier = earlier_rates(history, hour, policy.window)
+  claim if earlier.size >= policy.min_days and earlier.all(other => rate >= 2 * other) {
+    is_raised(history, hour, policy)
+  }
+}

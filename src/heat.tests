@@ -1,0 +1,87 @@
+import ./activity { Tally, hour_ms }
+
+const policy = Policy { window: 10, min_days: 7, rise_percent: 100 }
+
+fn day(number: Int) -> List<Hour> { List.filled_by(24, hour => number * 24 + hour) }
+
+fn History.record(edit self, hours: [Hour], steps: Int) {
+  @add(Map.of(hours, hour => (hour, Tally { steps, recorded_ms: hour_ms })))
+}
+
+// A cow that keeps the same pace from day 0 through `last_day`.
+fn steady_cow(last_day: Int, steps: Int) -> History {
+  var history = History.new("daisy")
+  for number in 0..=last_day { history.record(day(number), steps) }
+  history
+}
+
+test "a cow is flagged on her seventh baseline day, and not before" {
+  today = each(0..=7)
+  var history = steady_cow(today, 200)
+  history.record(day(today)[2..8], 900)
+  expect assess(history, day(today), policy)
+    == if today < 7 {
+      :not_yet_assessable(today)
+    } else {
+      :in_heat([Spell { first: 170, last: 175 }])
+    }
+}
+
+table Rise      | usual: Int | steps: Int | hours: Int | is_heat: Bool {
+  double        | 200        | 400        | 3          | true
+  under_double  | 200        | 399        | 3          | false
+  too_short     | 200        | 900        | 2          | false
+  from_rest     | 0          | 100        | 3          | true
+  a_drink       | 10         | 109        | 3          | false
+  always_lively | 900        | 900        | 3          | false
+}
+
+test "heat takes both margins, for three hours" {
+  rise = each(Rise.all)
+  var history = steady_cow(7, rise.usual)
+  history.record(day(7)[..rise.hours], rise.steps)
+  expected: Verdict = if rise.is_heat {
+    :in_heat([Spell { first: 168, last: 170 }])
+  } else {
+    :no_sign(24)
+  }
+
+  expect assess(history, day(7), policy) == expected
+}
+
+test "a spell that crosses into the next download is found whole, and is then old news" {
+  var history = steady_cow(9, 200)
+  history.record([190, 191, 192], 900)
+  expect assess(history, day(8), policy) == :in_heat([Spell { first: 190, last: 192 }])
+  expect assess(history, day(9), policy) == :no_sign(24)
+}
+
+test "separate spells come in order, even from unsorted hours" {
+  var history = steady_cow(7, 200)
+  history.record([170, 171, 172, 174, 175, 176], 900)
+  expect assess(history, day(7).reversed(), policy)
+    == :in_heat([Spell { first: 170, last: 172 }, Spell { first: 174, last: 176 }])
+}
+
+test "a busy day in her baseline doesn't hide a heat" {
+  var history = steady_cow(7, 200)
+  history.record(day(4), 5000)
+  history.record(day(7)[..3], 400)
+  expect assess(history, day(7), policy) is :in_heat(_)
+}
+
+test "after a long absence her baseline has to be built again" {
+  var history = steady_cow(9, 200)
+  history.record(day(16), 900)
+  history.record(day(2_000_000), 900)
+  expect assess(history, day(16), policy) == :not_yet_assessable(4)
+  expect assess(history, day(2_000_000), policy) == :not_yet_assessable(0)
+}
+
+test "later days are no baseline for an old download" {
+  expect assess(steady_cow(20, 200), day(3), policy) == :not_yet_assessable(3)
+}
+
+test "a download too short to show a heat doesn't clear her" {
+  expect assess(steady_cow(7, 200), day(7)[..each(0..3)], policy) == :too_little_recorded
+}
