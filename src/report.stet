@@ -1,0 +1,86 @@
+// The herd's report, with the cows that need the inseminator first.
+import printf
+import zone { Zone }
+import ./activity { Hour, hour_ms }
+import ./heat { Policy, Spell, Verdict }
+import ./history { History }
+
+table Section  | title: Str {
+  in_heat      | "Likely in heat"
+  not_assessed | "Not assessed"
+  not_yet      | "Not yet assessable"
+  no_sign      | "No sign of heat"
+}
+
+// What the report says of one cow.
+pub type Entry { cow: Text, section: Section, details: List<Text> }
+
+pub fn Entry.of_verdict(history: History, verdict: Verdict, policy: Policy, local: Zone) -> Entry {
+  claim result.cow == history.cow
+  claim (result.section is :in_heat) == (verdict is :in_heat(_))
+  claim (result.section is :not_yet) == (verdict is :not_yet_assessable(_))
+
+  cow = history.cow
+  match verdict {
+    :in_heat(spells) => {
+      details = spells.map(spell => "{times_of(spell, local)}, {pace_of(spell, history, policy)}")
+      Entry { cow, section: :in_heat, details }
+    }
+    :not_yet_assessable(days) => Entry {
+      cow,
+      section: :not_yet,
+      details: ["{days} of {policy.min_days} baseline days"],
+    }
+    :too_little_recorded => Entry.of_failure(cow, "too few hours were recorded")
+    :no_sign(hours) => Entry { cow, section: :no_sign, details: ["{hours} hours assessed"] }
+  }
+}
+
+pub fn Entry.of_failure(cow: Str, reason: Str) -> Entry {
+  Entry { cow, section: :not_assessed, details: [reason] }
+}
+
+pub fn Entry.add_note(edit self, note: Str) { @details.push(note) }
+
+fn times_of(spell: Spell, local: Zone) -> Text {
+  start = Moment.from_ms(spell.first * hour_ms)
+  end = Moment.from_ms((spell.last + 1) * hour_ms)
+  is_one_day = local.to_local(start).date == local.to_local(end).date
+  end_pattern = if is_one_day { "%H:%M" } else { "%Y-%m-%d %H:%M" }
+  "{local.format("%Y-%m-%d %H:%M", start)} to {local.format(end_pattern, end)}"
+}
+
+fn pace_of(spell: Spell, history: History, policy: Policy) -> Text {
+  var rates = 0, usuals = 0
+  for hour in spell.first..=spell.last {
+    comparison = heat.compare(history, hour, policy) else panic("a raised hour has a baseline")
+    rates += comparison.rate
+    usuals += comparison.usual
+  }
+
+  hours = spell.last - spell.first + 1
+  "{rates / hours} steps an hour against her usual {usuals / hours}"
+}
+
+pub fn render(entries: [Entry]) -> Text {
+  width = entries.map(entry => entry.name().char_count()).max() else 0
+  var text = ""
+  for section in Section.all {
+    members = entries.filter(entry => entry.section == section).sorted_by(entry => entry.cow[..])
+
+    // That nobody is in heat is news too.
+    if members.is_empty() and section != :in_heat { continue }
+    text.add("{section.title}: {members.size.with_noun("cow", "cows")}\n")
+    for entry in members {
+      for index, detail in entry.details {
+        label = if index == 0 { entry.name() } else { "" }
+        text.add("  {label.pad_end(width)}  {detail}\n")
+      }
+    }
+  }
+
+  text
+}
+
+// Her name comes from a file's, so it may hold anything.
+fn Entry.name(self) -> Text { printf.replace_control_chars(@cow) }

@@ -1,0 +1,55 @@
+import ./activity { Tally }
+import ./collars { midnight }
+
+const policy = Policy { window: 10, min_days: 1, rise_percent: 100 }
+const today = midnight / hour_ms
+
+fn entry(cow: Str, verdict: Verdict) -> Entry {
+  Entry.of_verdict(History.new(cow), verdict, policy, Zone.new_utc())
+}
+
+test "cows in heat come first, with each spell and its pace" {
+  var history = History.new("Daisy")
+  for hour in 0..24 {
+    history.add(Map.of_pairs([
+      (today - 24 + hour, Tally { steps: 100 + hour, recorded_ms: hour_ms }),
+      (today + hour, Tally { steps: 900 + hour, recorded_ms: hour_ms }),
+    ]))
+  }
+
+  spells: List<Spell> = [
+    Spell { first: today + 2, last: today + 4 },
+    Spell { first: today + 21, last: today + 23 },
+  ]
+  entries = [
+    entry("Zoë", :no_sign(24)),
+    entry("0412", :no_sign(9)),
+    entry("7", :not_yet_assessable(0)),
+    entry("Mo", :too_little_recorded),
+    Entry.of_verdict(history, :in_heat(spells), policy, Zone.new_utc()),
+  ]
+
+  expect render(entries) == """
+    Likely in heat: 1 cow
+      Daisy  2027-01-07 02:00 to 05:00, 903 steps an hour against her usual 103
+             2027-01-07 21:00 to 2027-01-08 00:00, 922 steps an hour against her usual 122
+    Not assessed: 1 cow
+      Mo     too few hours were recorded
+    Not yet assessable: 1 cow
+      7      0 of 1 baseline days
+    No sign of heat: 2 cows
+      0412   9 hours assessed
+      Zoë    24 hours assessed
+
+    """
+}
+
+test "hours are shown on the farm's clock" {
+  adelaide = zone.parse_posix("ACST-9:30ACDT,M10.1.0,M4.1.0/3") else panic("it's a valid rule")
+  expect times_of(Spell { first: today + 12, last: today + 14 }, adelaide)
+    == "2027-01-07 22:30 to 2027-01-08 01:30"
+}
+
+test "a cow's name can't forge a line of the report" {
+  expect render([entry("a\nLikely in heat", :no_sign(24))]).lines().size == 3
+}
