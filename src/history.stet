@@ -7,8 +7,8 @@ pub type History { pub readonly cow: Text, pub readonly hours: Map<Hour, Tally> 
 History is Bytes { is_saved = true }
 
 pub table BadHistory | message: Str {
-  unreadable         | "her history file is damaged"
-  another_cow        | "her history file belongs to another cow"
+  unreadable         | "the history is damaged"
+  another_cow        | "the history is another cow's"
 }
 
 pub fn History.new(cow: Str) -> History { History { cow, hours: Map() } }
