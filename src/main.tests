@@ -1,6 +1,9 @@
 // These tests run the real main on a simulated machine.
-import server/scenarios { CommandResult, read_file_bytes, run_command, start_command, write_file }
-import ./collars { download, standing }
+import server/scenarios {
+  check_all_or_nothing, check_concurrent, CommandResult, read_file_bytes, run_command,
+  start_command, write_file,
+}
+import ./collars { download, midnight, minute, standing }
 
 fn with_tool(scene: fn()) { scenarios.run(main, autostart: false, scene) }
 
@@ -113,5 +116,42 @@ test "a report that nobody receives is a failure" with scenarios {
     process = start_command("--history herd a.bin")
     process.close_output()
     expect process.wait_for_exit(1m) == 3
+  })
+}
+
+test "a heat that spans midnight and two downloads is reported whole" with scenarios {
+  with_tool(() => {
+    command = "--history herd --min-days 1 a.bin"
+    write_file("a.bin", download(-1, 22, [3, 3, 3]))
+    expect run_command(command).exit_code == 0
+
+    write_file("a.bin", download(0, 22, [15, 15]))
+    expect run_command(command).stdout.starts_with("Likely in heat: 0 cows")
+
+    write_file("a.bin", download(1, 0, [15]))
+    expect run_command(command).stdout.contains("a  2027-01-07 22:00 to 2027-01-08 01:00")
+  })
+}
+
+// Leaves a cow with a history, and two more downloads that aren't in it yet.
+fn prepare_downloads() {
+  for day, folder in ["mon", "tue", "wed"] {
+    write_file("{folder}/a.bin", minute(midnight + day * 86_400_000, 5))
+  }
+
+  expect run_command("--history herd mon/a.bin").exit_code == 0
+}
+
+test "whatever fails, a cow's history is the old one or the new one" with scenarios {
+  with_tool(() => {
+    prepare_downloads()
+    check_all_or_nothing("--history herd tue/a.bin")
+  })
+}
+
+test "two runs at once both reach the history" with scenarios {
+  with_tool(() => {
+    prepare_downloads()
+    check_concurrent("--history herd tue/a.bin", "--history herd wed/a.bin")
   })
 }
