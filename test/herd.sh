@@ -1,0 +1,36 @@
+#!/bin/sh
+# Runs the README's example at its real size: whole days at ten records a second, written by an
+# encoder that shares no code with the program.
+set -eu
+export TZ=UTC
+
+python3 "$(dirname "$0")/../demo/make_downloads.py" downloads
+
+# Nobody is flagged in the week that it takes to build a baseline.
+for day in downloads/2027-01-0[1-7]; do
+  "$PROGRAM" --history herd "$day"/*.bin > out
+  grep -qx 'Likely in heat: 0 cows' out
+done
+
+code=0
+"$PROGRAM" --history herd downloads/2027-01-08/*.bin > out 2> err || code=$?
+test "$code" = 1
+diff - out <<'END'
+Likely in heat: 1 cow
+  0412  2027-01-08 02:00 to 10:00, 1042 steps an hour against her usual 223
+Not yet assessable: 1 cow
+  0977  3 of 7 baseline days
+No sign of heat: 2 cows
+  0230  24 hours assessed
+  0555  24 hours assessed
+        part of her file couldn't be used
+END
+diff - err <<'END'
+collar: downloads/2027-01-08/0555.bin: reading ended at byte offset 12095986: the record's length is 9, not 14
+END
+
+# A day of a large herd is 6 GB, so its cows share one file's contents.
+mkdir large
+for cow in $(seq 500); do ln downloads/2027-01-08/0412.bin "large/$cow.bin"; done
+"$PROGRAM" --history large-herd large/*.bin > out
+grep -qx 'Not yet assessable: 500 cows' out
