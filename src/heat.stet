@@ -16,11 +16,15 @@ pub data Policy { window: Days, min_days: Days, rise_percent: Percent }
 // A run of raised hours.
 pub data Spell { first: Hour, last: Hour }
 
+pub fn Spell.hours(self) -> List<Hour> {
+  List.filled_by(@last - @first + 1, index => @first + index)
+}
+
 pub type Verdict =
   | in_heat(List<Spell>)
   | not_yet_assessable(baseline_days: Size)
   | too_little_recorded
-  | no_sign(assessed_hours: Size)
+  | no_sign(assessed: List<Hour>)
 
 // Her steps an hour, and her baseline's.
 pub data Comparison { rate: Rate, usual: Rate }
@@ -112,8 +116,8 @@ pub fn assess(history: History, hours: [Hour], policy: Policy) -> Verdict {
   spells.dedup()
   if not spells.is_empty() { return :in_heat(spells) }
 
-  assessed_hours = hours.count(hour => compare(history, hour, policy) is not none)
-  if assessed_hours < least_spell_hours { :too_little_recorded } else { :no_sign(assessed_hours) }
+  assessed = hours.filter(hour => compare(history, hour, policy) is not none)
+  if assessed.size < least_spell_hours { :too_little_recorded } else { :no_sign(assessed) }
 }
 
 // The two harms, stated without the median or the margins. A cow that's no busier than on half of

@@ -43,7 +43,7 @@ test "heat takes both margins, for three hours" {
   expected: Verdict = if rise.is_heat {
     :in_heat([Spell { first: 168, last: 170 }])
   } else {
-    :no_sign(24)
+    :no_sign(day(7))
   }
 
   expect assess(history, day(7), policy) == expected
@@ -53,7 +53,7 @@ test "a spell that crosses into the next download is found whole, and is then ol
   var history = steady_cow(9, 200)
   history.record([190, 191, 192], 900)
   expect assess(history, day(8), policy) == :in_heat([Spell { first: 190, last: 192 }])
-  expect assess(history, day(9), policy) == :no_sign(24)
+  expect assess(history, day(9), policy) == :no_sign(day(9))
 }
 
 test "separate spells come in order, even from unsorted hours" {

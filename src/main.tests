@@ -26,7 +26,7 @@ test "each cow is compared with her own earlier days" with scenarios {
       Not yet assessable: 1 cow
         new     0 of 1 baseline days
       No sign of heat: 1 cow
-        lively  3 hours assessed
+        lively  3 hours assessed, 900 steps an hour against her usual 900
 
       """
     expect run_command(command) == CommandResult { stdout }

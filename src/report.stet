@@ -23,7 +23,10 @@ pub fn Entry.of_verdict(history: History, verdict: Verdict, policy: Policy, loca
   cow = history.cow
   match verdict {
     :in_heat(spells) => {
-      details = spells.map(spell => "{times_of(spell, local)}, {pace_of(spell, history, policy)}")
+      details = spells.map(spell => {
+        "{times_of(spell, local)}, {pace_in(spell.hours(), history, policy)}"
+      })
+
       Entry { cow, section: :in_heat, details }
     }
     :not_yet_assessable(days) => Entry {
@@ -32,7 +35,10 @@ pub fn Entry.of_verdict(history: History, verdict: Verdict, policy: Policy, loca
       details: ["{days} of {policy.min_days} baseline days"],
     }
     :too_little_recorded => Entry.of_failure(cow, "too few hours were recorded")
-    :no_sign(hours) => Entry { cow, section: :no_sign, details: ["{hours} hours assessed"] }
+    :no_sign(hours) => {
+      detail = "{hours.size} hours assessed, {pace_in(hours, history, policy)}"
+      Entry { cow, section: :no_sign, details: [detail] }
+    }
   }
 }
 
@@ -50,16 +56,18 @@ fn times_of(spell: Spell, local: Zone) -> Text {
   "{local.format("%Y-%m-%d %H:%M", start)} to {local.format(end_pattern, end)}"
 }
 
-fn pace_of(spell: Spell, history: History, policy: Policy) -> Text {
+// Averages over hours that were assessed.
+fn pace_in(hours: [Hour], history: History, policy: Policy) -> Text {
+  require not hours.is_empty()
+
   var rates = 0, usuals = 0
-  for hour in spell.first..=spell.last {
-    comparison = heat.compare(history, hour, policy) else panic("a raised hour has a baseline")
+  for hour in hours {
+    comparison = heat.compare(history, hour, policy) else panic("an assessed hour has a baseline")
     rates += comparison.rate
     usuals += comparison.usual
   }
 
-  hours = spell.last - spell.first + 1
-  "{rates / hours} steps an hour against her usual {usuals / hours}"
+  "{rates / hours.size} steps an hour against her usual {usuals / hours.size}"
 }
 
 pub fn render(entries: [Entry]) -> Text {

@@ -4,29 +4,32 @@ import ./collars { midnight }
 const policy = Policy { window: 10, min_days: 1, rise_percent: 100 }
 const today = midnight / hour_ms
 
-fn entry(cow: Str, verdict: Verdict) -> Entry {
-  Entry.of_verdict(History.new(cow), verdict, policy, Zone.new_utc())
-}
-
-test "cows in heat come first, with each spell and its pace" {
-  var history = History.new("Daisy")
+// The cow took about 100 steps an hour yesterday, and `steps` or a few more today.
+fn entry(cow: Str, verdict: Verdict, steps: Int = 100) -> Entry {
+  var history = History.new(cow)
   for hour in 0..24 {
     history.add(Map.of_pairs([
       (today - 24 + hour, Tally { steps: 100 + hour, recorded_ms: hour_ms }),
-      (today + hour, Tally { steps: 900 + hour, recorded_ms: hour_ms }),
+      (today + hour, Tally { steps: steps + hour, recorded_ms: hour_ms }),
     ]))
   }
 
+  Entry.of_verdict(history, verdict, policy, Zone.new_utc())
+}
+
+fn first_hours(count: Int) -> List<Hour> { List.filled_by(count, hour => today + hour) }
+
+test "cows in heat come first, with each spell and its pace" {
   spells: List<Spell> = [
     Spell { first: today + 2, last: today + 4 },
     Spell { first: today + 21, last: today + 23 },
   ]
   entries = [
-    entry("Zoë", :no_sign(24)),
-    entry("0412", :no_sign(9)),
+    entry("Zoë", :no_sign(first_hours(24))),
+    entry("0412", :no_sign(first_hours(9)), steps: 0),
     entry("7", :not_yet_assessable(0)),
     entry("Mo", :too_little_recorded),
-    Entry.of_verdict(history, :in_heat(spells), policy, Zone.new_utc()),
+    entry("Daisy", :in_heat(spells), steps: 900),
   ]
 
   expect render(entries) == """
@@ -38,8 +41,8 @@ test "cows in heat come first, with each spell and its pace" {
     Not yet assessable: 1 cow
       7      0 of 1 baseline days
     No sign of heat: 2 cows
-      0412   9 hours assessed
-      Zoë    24 hours assessed
+      0412   9 hours assessed, 4 steps an hour against her usual 104
+      Zoë    24 hours assessed, 111 steps an hour against her usual 111
 
     """
 }
@@ -51,5 +54,5 @@ test "hours are shown on the farm's clock" {
 }
 
 test "a cow's name can't forge a line of the report" {
-  expect render([entry("a\nLikely in heat", :no_sign(24))]).lines().size == 3
+  expect render([entry("a\nLikely in heat", :no_sign(first_hours(24)))]).lines().size == 3
 }
