@@ -14,6 +14,14 @@ pub type Rate = Int where 0 <= it <= 1 << 42
 
 // Returns none if too little of the hour was recorded.
 pub fn rate_at(history: History, hour: Int) -> Rate? {
+  claim (result is not none)
+    == (Hour.of(hour) is some(valid)
+      and history.hours.get(valid) is some(tally)
+      and tally.recorded_ms >= 1_200_000)
+  claim if result is some(rate) and history.hours.get(hour) is some(tally) {
+    rate * tally.recorded_ms <= tally.steps * 3_600_000 < (rate + 1) * tally.recorded_ms
+  }
+
   tally = try history.hours.get(try Hour.of(hour))
   if tally.recorded_ms < least_recorded_minutes * 60_000 { return none }
   tally.steps * hour_ms / tally.recorded_ms
