@@ -13,3 +13,17 @@
 4. A cow whose activity stays raised is flagged with those hours, even across midnight or across two downloads. No other cow is flagged.
 5. A record of the wrong length ends that file's reading, and I'm told its byte offset. The rest of the herd is still assessed.
 6. Reading a download twice never counts it twice, and a failed run never loses a cow's history.
+
+## Other rules
+- The motion signal is the upward part of the acceleration that's left without gravity. The filter's time constant is 2 s, and the thresholds are 0.05 g and 0.15 g. They aren't options, since counts made with different ones can't be compared.
+- A gap of over a second, or a clock that goes back, is a break. It isn't recorded time, and the filter and the step detector start afresh after it.
+- A timestamp is impossible if it's over 366 days from the one before, or in the year 9999 or later. The records before a damaged one are still used.
+- A record with a reading that's infinite or not a number is skipped and reported, and reading goes on.
+- An hour counts if at least 20 minutes of it were recorded, and its steps are scaled up to a full hour. An hour that doesn't count ends a run of raised hours.
+- Baseline days are counted for each hour: they're the days in the window on which that hour counts. The report gives the highest count among the download's hours. Of an even number of days, the median is the higher of the middle two.
+- Hours are UTC hours, so after the clocks change, a cow's routine is an hour out from her baseline for a few days.
+- A download may start at any time and be of any length. All of its hours are assessed, whatever today's date is. A run of raised hours that has only just begun is flagged by the next download.
+- If a download has no recorded time, or if the cow has a baseline but isn't flagged and fewer than three hours can be assessed, she's listed as "Not assessed". A cow with no file isn't listed.
+- Where two downloads share an hour, the one that recorded more of it is kept, or on a tie the one that was read last.
+- Two files for one cow in the same run are refused. Names are matched exactly, after dropping the folder and the last extension.
+- A history is FOLDER/COW.history, and is never trimmed. One that's damaged or is another cow's is reported and left alone. Removing it starts her baseline again.
