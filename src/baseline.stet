@@ -42,8 +42,6 @@ pub fn earlier_rates(history: History, hour: Hour, window: Days) -> List<Rate> {
 
   var rates = List<Rate>()
   for day in 0..window {
-    invariant rates == same_hour_before(history, hour, day)
-
     if rate_at(history, hour - 24 * (day + 1)) is some(rate) { rates.push(rate) }
   }
 

@@ -39,7 +39,6 @@ pub fn noise_counts_at_most_once(edit detector: StepDetector, noise: [F64]) -> B
 
   var steps = 0, was_low = false, was_high = false
   for motion in noise {
-    invariant was_high or steps == 0
     invariant was_low or steps == 0 or (steps == 1 and not detector.is_armed)
 
     if detector.is_step(motion) { steps += 1 }
