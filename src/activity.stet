@@ -61,5 +61,7 @@ pub fn measure(file: [u8]) -> Download {
     }
   }
 
+  // A blank file or a stuck clock repeats one timestamp, which records no time.
+  hours.retain((_, tally) => tally.recorded_ms > 0)
   Download { hours, skipped_records, damage }
 }

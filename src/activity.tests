@@ -50,6 +50,12 @@ test "a break isn't recorded time, whichever way the clock jumps" {
   expect tally_of(file) == Tally { steps: 16, recorded_ms: 119_500 }
 }
 
+test "an hour with no recorded time is left out" {
+  stuck = record(midnight, upright) + record(midnight, upright)
+  expect measure(stuck).hours.is_empty()
+  expect measure(stuck + minute(midnight + hour_ms, 7)).hours.keys() == [first_hour + 1]
+}
+
 test "a reading that isn't a number is skipped, and later steps still count" {
   bad = Vec3 { x: 0.0, y: each(F64.nan(), F64.infinity()), z: 1.0 }
   file = minute(midnight, 7) + record(midnight + 59_900, bad) + minute(midnight + 60_000, 9)

@@ -3,7 +3,7 @@ import server/scenarios {
   check_all_or_nothing, check_concurrent, CommandResult, read_file_bytes, run_command,
   start_command, write_file,
 }
-import ./collars { download, midnight, minute, standing }
+import ./collars { download, midnight, minute, record, standing, upright }
 
 fn with_tool(scene: fn()) { scenarios.run(main, autostart: false, scene) }
 
@@ -70,6 +70,29 @@ test "a damaged or missing file is reported, and the rest is still assessed" wit
 
         """,
     }
+  })
+}
+
+test "a download with no recorded time isn't assessed, and adds no hour" with scenarios {
+  has_baseline = each(false, true)
+  file = each(
+    List.filled(14_000, u8(0)),
+    concat(List.filled(1000, record(midnight, upright))),
+    record(midnight, upright) + record(midnight + 60_000, upright),
+  )
+
+  with_tool(() => {
+    command = "--history herd --min-days 1 a.bin"
+    write_file("a.bin", if has_baseline { download(-1, 0, [3]) } else { [] })
+    expect run_command(command).exit_code == 0
+    saved = read_file_bytes("herd/a.history")
+
+    write_file("a.bin", file)
+    expect run_command(command) == CommandResult {
+      stdout: "Likely in heat: 0 cows\nNot assessed: 1 cow\n  a  too few hours were recorded\n",
+    }
+
+    expect read_file_bytes("herd/a.history") == saved
   })
 }
 
