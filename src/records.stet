@@ -30,6 +30,23 @@ pub Damage is Shown {
   }
 }
 
+// The format as README.md and NOTES.md give it. The numbers are written out, so that a slip in one
+// of the constants above fails a proof.
+spec fn timestamp(file: [u8], index: Int) -> Int {
+  if 0 <= index < file.size / 14 { little_endian(file[14 * index..14 * index + 8]) } else { 0 }
+}
+
+spec fn half_float(file: [u8], at: Int) -> F64 { F16.from_bits(file.le16(at) else 0).to_f32() }
+
+// Whether the record is whole, and its time is before the year 9999 and within 366 days of the
+// last.
+pub spec fn is_readable(file: [u8], index: Int) -> Bool {
+  0 <= index < file.size / 14
+    and timestamp(file, index) < 253_370_764_800_000
+    and (index == 0
+      or (timestamp(file, index) - timestamp(file, index - 1)).abs() <= 31_622_400_000)
+}
+
 fn time_at(file: [u8], index: Size) -> Milliseconds? {
   Milliseconds.of(try file.le64(index * record_size))
 }
@@ -44,13 +61,19 @@ fn has_possible_time(file: [u8], index: Size) -> Bool {
 // Returns how many records can be read from the start of the file, and what's wrong with the next.
 pub fn survey(file: [u8]) -> (Size, Damage?) {
   // Reading takes in only whole records with possible times, and stops only at one that isn't.
-  claim result.0 * record_size <= file.size
-  claim every index in 0..result.0 { has_possible_time(file, index) }
-  claim (result.0 + 1) * record_size > file.size or not has_possible_time(file, result.0)
+  claim result.0 * 14 <= file.size
+  claim every index in 0..result.0 { is_readable(file, index) }
+  claim not is_readable(file, result.0)
 
   // No byte is left unread without a report, which has the offset where reading ended.
-  claim (result.1 is none) == (result.0 * record_size == file.size)
-  claim if result.1 is some(damage) { damage.offset == result.0 * record_size }
+  claim (result.1 is none) == (result.0 * 14 == file.size)
+  claim if result.1 is some(damage) { damage.offset == result.0 * 14 }
+  claim if result.1 is some(damage) {
+    match damage.fault {
+      :wrong_length(length) => length == file.size - damage.offset and length < 14
+      :impossible_time => file.size - damage.offset >= 14
+    }
+  }
 
   count = file.size / record_size
   for index in 0..count {
@@ -66,6 +89,14 @@ pub fn survey(file: [u8]) -> (Size, Damage?) {
 
 // Decodes one of the records that `survey` counted.
 pub fn record_at(file: [u8], index: Size) -> Record {
+  proved require is_readable(file, index)
+
+  claim never panics
+  claim result.time == timestamp(file, index)
+  claim identical(result.acceleration.x, half_float(file, 14 * index + 8))
+  claim identical(result.acceleration.y, half_float(file, 14 * index + 10))
+  claim identical(result.acceleration.z, half_float(file, 14 * index + 12))
+
   time = time_at(file, index) else panic("the survey checked this record's time")
   at = index * record_size
   x = reading_at(file, at + 8)

@@ -39,6 +39,20 @@ test "a pause, or a clock that's set back, doesn't end the reading" {
   expect survey(standing(1) + record(midnight + jump, upright)) == (2, none)
 }
 
+test "a pause can last 366 days, in either direction, and no longer" {
+  longest = each(-1, 1) * 366 * 86_400_000
+  expect survey(standing(1) + record(midnight + longest, upright)) == (2, none)
+  expect survey(standing(1) + record(midnight + longest + longest.sign(), upright))
+    == (1, Damage { offset: 14, fault: :impossible_time })
+}
+
+test "an impossible time's message also gives the offset of the record before it, if there is one" {
+  expect Damage { offset: 56, fault: :impossible_time }.text()
+    == "reading ended at byte offset 56: the record's time is impossible, so the one at 42 may have the wrong length"
+  expect Damage { offset: 0, fault: :impossible_time }.text()
+    == "reading ended at byte offset 0: the record's time is impossible"
+}
+
 test "a time after the calendar's end is impossible" {
   expect survey(record(end_of_time_ms - 1, upright)) == (1, none)
   expect survey(record(end_of_time_ms, upright)).0 == 0
