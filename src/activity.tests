@@ -50,6 +50,29 @@ test "a break isn't recorded time, whichever way the clock jumps" {
   expect tally_of(file) == Tally { steps: 16, recorded_ms: 119_500 }
 }
 
+test "a gap of a second is recorded time, and a longer one or a step back is a break" {
+  (gap_ms, recorded_ms) = each((0, 100), (1000, 1100), (1001, 100), (-1, 100))
+  expect tally_of(standing(2) + record(midnight + 100 + gap_ms, upright)).recorded_ms == recorded_ms
+}
+
+// Records of an upright collar, ten a second from `start`, with these readings in g.
+fn readings(start: Int, strengths: [F64]) -> List<u8> {
+  var file = List<u8>()
+  for index, strength in strengths { file.append(record(start + index * 100, upright * strength)) }
+  file
+}
+
+test "a fall before a break doesn't make a step of a rise after it" {
+  (resumed, steps) = each((midnight + 1000, 1), (midnight + 5000, 0), (midnight, 0))
+  expect tally_of(standing(10) + readings(resumed, [1.0, 1.5])).steps == steps
+}
+
+test "gravity is estimated afresh after a break" {
+  // Against the old estimate of 1 g, the last reading is no rise.
+  (resumed, steps) = each((midnight + 1000, 0), (midnight + 5000, 1), (midnight, 1))
+  expect tally_of(standing(10) + readings(resumed, [0.5, 0.5, 1.0])).steps == steps
+}
+
 test "an hour with no recorded time is left out" {
   stuck = record(midnight, upright) + record(midnight, upright)
   expect measure(stuck).hours.is_empty()
