@@ -1,4 +1,5 @@
 // Turns one cow's file into her steps in each hour.
+import ./counting { gravity_after, recorded_in, signal, steps_in, usable }
 import ./gravity { GravityFilter }
 import ./records { Damage, Milliseconds, Record }
 import ./steps { StepDetector }
@@ -46,11 +47,51 @@ fn Stretch.advance(edit self, record: Record, edit tally: Tally) {
   if @detector.is_step(@filter.motion(record.acceleration, elapsed_ms)) { tally.steps += 1 }
 }
 
+// Whether the stretch is in the state that these records should leave it in.
+spec fn Stretch.follows(self, seen: [Record]) -> Bool {
+  seen.last() is some(last)
+    and @last_time == last.time
+    and identical(@filter.gravity, gravity_after(seen))
+    and identical(@detector.signal, signal(seen))
+}
+
+spec fn is_tally_of(tally: Tally?, seen: [Record], hour: Hour) -> Bool {
+  (tally?.steps else 0) == steps_in(seen, hour)
+    and (tally?.recorded_ms else 0) == recorded_in(seen, hour)
+}
+
 pub fn measure(file: [u8]) -> Download {
+  spec readable = records.readable_count(file)
+  spec all_usable = usable(file, readable)
+
+  // It gives just the hours that have recorded time, each with the steps that the step rule finds.
+  claim every hour: Hour {
+    result.hours.has(hour) == (recorded_in(all_usable, hour) > 0)
+  }
+
+  claim every hour: Hour {
+    if result.hours.get(hour) is some(tally) {
+      tally.steps == steps_in(all_usable, hour)
+        and tally.recorded_ms == recorded_in(all_usable, hour)
+    }
+  }
+
+  // Whatever wasn't used is reported.
+  claim result.skipped_records == readable - all_usable.size
+  claim result.damage == records.survey(file).1
+
   (count, damage) = records.survey(file)
   var hours = Map<Hour, Tally>(), skipped_records = 0
   var current: Stretch? = none
   for index in 0..count {
+    invariant skipped_records == index - usable(file, index).size
+    invariant match current {
+      some(stretch) => stretch.follows(usable(file, index))
+      none => usable(file, index).size == 0
+    }
+
+    invariant every hour: Hour { is_tally_of(hours.get(hour), usable(file, index), hour) }
+
     record = records.record_at(file, index)
     if not record.acceleration.is_finite() {
       skipped_records += 1  // It would spoil the gravity estimate for good.

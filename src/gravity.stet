@@ -5,7 +5,17 @@ import ./vec3 { Vec3 }
 // This puts the cutoff at 0.08 Hz, well below a walk of about one step a second.
 const time_constant_ms = 2000.0
 
-pub type GravityFilter { gravity: Vec3 }
+// The estimate of gravity after one more reading.
+pub spec fn low_pass(gravity: Vec3, reading: Vec3, elapsed_ms: Size) -> Vec3 {
+  gravity + (reading - gravity) * (F64(elapsed_ms) / (2000.0 + F64(elapsed_ms)))
+}
+
+// The part of a reading that's left without gravity, in gravity's direction.
+pub spec fn upward_motion(gravity: Vec3, reading: Vec3) -> F64 {
+  if gravity.length() == 0.0 { 0.0 } else { (reading - gravity).dot(gravity) / gravity.length() }
+}
+
+pub type GravityFilter { pub readonly gravity: Vec3 }
 
 pub fn GravityFilter.new(first_reading: Vec3) -> GravityFilter {
   GravityFilter { gravity: first_reading }
@@ -15,6 +25,9 @@ pub fn GravityFilter.new(first_reading: Vec3) -> GravityFilter {
 // gravity is removed. Unlike the length of what's left, that peaks once in each step, and ignores a
 // sideways shake of the head.
 pub fn GravityFilter.motion(edit self, reading: Vec3, elapsed_ms: Size) -> F64 {
+  claim identical(@gravity, low_pass(old @gravity, reading, elapsed_ms))
+  claim identical(result, upward_motion(@gravity, reading))
+
   // Weighing by time gives the same cutoff at any sampling rate.
   weight = F64(elapsed_ms) / (time_constant_ms + F64(elapsed_ms))
   @gravity = @gravity + (reading - @gravity) * weight

@@ -36,7 +36,10 @@ spec fn timestamp(file: [u8], index: Int) -> Int {
   if 0 <= index < file.size / 14 { little_endian(file[14 * index..14 * index + 8]) } else { 0 }
 }
 
-spec fn half_float(file: [u8], at: Int) -> F64 { F16.from_bits(file.le16(at) else 0).to_f32() }
+spec fn half_float(file: [u8], at: Int) -> F64 {
+  F16.from_bits(if 0 <= at < file.size - 1 { u16(little_endian(file[at..at + 2])) } else { 0 })
+    .to_f32()
+}
 
 // Whether the record is whole, and its time is before the year 9999 and within 366 days of the
 // last.
@@ -45,6 +48,25 @@ pub spec fn is_readable(file: [u8], index: Int) -> Bool {
     and timestamp(file, index) < 253_370_764_800_000
     and (index == 0
       or (timestamp(file, index) - timestamp(file, index - 1)).abs() <= 31_622_400_000)
+}
+
+// The record at an index. Its time only means something if it's readable.
+pub spec fn decoded(file: [u8], index: Int) -> Record {
+  at = 14 * index
+  Record {
+    time: Milliseconds.of(timestamp(file, index)) else 0,
+    acceleration: Vec3 {
+      x: half_float(file, at + 8),
+      y: half_float(file, at + 10),
+      z: half_float(file, at + 12),
+    },
+  }
+}
+
+// How many records come before the first that can't be read.
+pub spec fn readable_count(file: [u8]) -> Int {
+  range_list(0, file.size / 14).find_where(index => not is_readable(file, index))
+    else (file.size / 14)
 }
 
 fn time_at(file: [u8], index: Size) -> Milliseconds? {
@@ -61,7 +83,7 @@ fn has_possible_time(file: [u8], index: Size) -> Bool {
 // Returns how many records can be read from the start of the file, and what's wrong with the next.
 pub fn survey(file: [u8]) -> (Size, Damage?) {
   // Reading takes in only whole records with possible times, and stops only at one that isn't.
-  claim result.0 * 14 <= file.size
+  claim result.0 == readable_count(file) and result.0 * 14 <= file.size
   claim every index in 0..result.0 { is_readable(file, index) }
   claim not is_readable(file, result.0)
 
@@ -93,9 +115,7 @@ pub fn record_at(file: [u8], index: Size) -> Record {
 
   claim never panics
   claim result.time == timestamp(file, index)
-  claim identical(result.acceleration.x, half_float(file, 14 * index + 8))
-  claim identical(result.acceleration.y, half_float(file, 14 * index + 10))
-  claim identical(result.acceleration.z, half_float(file, 14 * index + 12))
+  claim identical(result, decoded(file, index))
 
   time = time_at(file, index) else panic("the survey checked this record's time")
   at = index * record_size

@@ -5,14 +5,20 @@
 const low = 0.05
 const high = 0.15
 
-// Whether the signal has been below the low threshold, and not above the high one since.
-spec fn has_fallen(signal: [F64]) -> Bool {
+// Whether the signal has been below the low threshold, and not above the high one since. The
+// numbers are written out, so that a slip in one of the constants fails a proof.
+pub spec fn has_fallen(signal: [F64]) -> Bool {
   any fell in 0..signal.size {
-    signal[fell] < low and every later in fell + 1..signal.size { not (signal[later] > high) }
+    signal[fell] < 0.05 and every later in fell + 1..signal.size { not (signal[later] > 0.15) }
   }
 }
 
-pub type StepDetector { is_armed: Bool, signal: ProofOnly<List<F64>> }
+// Whether the signal's last value makes a step.
+pub spec fn ends_in_step(signal: [F64]) -> Bool {
+  signal.last() is some(motion) and motion > 0.15 and has_fallen(signal[..signal.size - 1])
+}
+
+pub type StepDetector { is_armed: Bool, pub readonly signal: ProofOnly<List<F64>> }
   claim @is_armed == has_fallen(@signal)
 
 pub fn StepDetector.new() -> StepDetector {
@@ -24,7 +30,7 @@ pub fn StepDetector.new() -> StepDetector {
 // Takes the signal's next value, and returns whether it makes a step.
 pub fn StepDetector.is_step(edit self, motion: F64) -> Bool {
   claim identical(@signal, old @signal + [motion])
-  claim result == (motion > high and has_fallen(old @signal))
+  claim result == ends_in_step(@signal)
 
   @signal = proof_only(@signal + [motion])
   is_step = @is_armed and motion > high

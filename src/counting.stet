@@ -1,0 +1,55 @@
+// What a file's counts should be, as slow definitions for the claims on `activity.measure`. Each is
+// about the last of the records that it's given, which are all the usable ones up to that point.
+import ./gravity { low_pass, upward_motion }
+import ./records { Record, decoded }
+import ./steps { ends_in_step }
+import ./vec3 { Vec3 }
+
+// Of a file's first `count` records, those with finite readings.
+pub spec fn usable(file: [u8], count: Int) -> [Record] {
+  decreases count
+
+  if count <= 0 { return [] }
+  record = decoded(file, count - 1)
+  earlier = usable(file, count - 1)
+  if record.acceleration.is_finite() { earlier + [record] } else { earlier }
+}
+
+// The time since the record before, or none if this is the first or comes after a break.
+pub spec fn interval(records: [Record]) -> Size? {
+  if records.size < 2 { return none }
+  gap_ms = records[records.size - 1].time - records[records.size - 2].time
+  if 0 <= gap_ms <= 1000 { gap_ms } else { none }
+}
+
+// After a break, the estimate starts again from the first reading.
+pub spec fn gravity_after(records: [Record]) -> Vec3 {
+  last = records.last() else return Vec3 { x: 0.0, y: 0.0, z: 0.0 }
+  elapsed_ms = interval(records) else return last.acceleration
+  low_pass(gravity_after(records[..records.size - 1]), last.acceleration, elapsed_ms)
+}
+
+// The motion signal since the last break.
+pub spec fn signal(records: [Record]) -> [F64] {
+  if interval(records) is none { return [] }
+  motion = upward_motion(gravity_after(records), records[records.size - 1].acceleration)
+  signal(records[..records.size - 1]) + [motion]
+}
+
+// A step goes to the hour of the record that makes it.
+pub spec fn steps_in(records: [Record], hour: Int) -> Int {
+  claim result >= 0
+
+  last = records.last() else return 0
+  is_counted = last.time / 3_600_000 == hour and ends_in_step(signal(records))
+  steps_in(records[..records.size - 1], hour) + if is_counted { 1 } else { 0 }
+}
+
+// An interval goes to the hour that it ends in.
+pub spec fn recorded_in(records: [Record], hour: Int) -> Int {
+  claim result >= 0
+
+  last = records.last() else return 0
+  elapsed_ms = if last.time / 3_600_000 == hour { interval(records) else 0 } else { 0 }
+  recorded_in(records[..records.size - 1], hour) + elapsed_ms
+}
