@@ -2,7 +2,7 @@
 // about the last of the records that it's given, which are all the usable ones up to that point.
 import ./gravity { low_pass, upward_motion }
 import ./records { Record, decoded }
-import ./steps { ends_in_step }
+import ./steps { ends_in_step, has_fallen }
 import ./vec3 { Vec3 }
 
 // Of a file's first `count` records, those with finite readings.
@@ -52,4 +52,49 @@ pub spec fn recorded_in(records: [Record], hour: Int) -> Int {
   last = records.last() else return 0
   elapsed_ms = if last.time / 3_600_000 == hour { interval(records) else 0 } else { 0 }
   recorded_in(records[..records.size - 1], hour) + elapsed_ms
+}
+
+// Whether the motion is below the low threshold at the last record.
+spec fn ends_low(records: [Record]) -> Bool {
+  signal(records).last() is some(motion) and motion < 0.05
+}
+
+// Whether the motion is above the high threshold at the last record.
+spec fn ends_high(records: [Record]) -> Bool {
+  signal(records).last() is some(motion) and motion > 0.15
+}
+
+// The harm that hysteresis prevents, stated of the counts. From any record on, motion that never
+// falls below the low threshold adds one step at most, however often it crosses the high one.
+pub proof fn noise_near_high_adds_one_step_at_most(records: [Record], from: Size, hour: Int) {
+  require from <= records.size
+  require every count in from + 1..=records.size { not ends_low(records[..count]) }
+
+  spec added = steps_in(records, hour) - steps_in(records[..from], hour)
+  claim added <= 1
+  claim added == 0 or not has_fallen(signal(records))
+
+  if from < records.size {
+    noise_near_high_adds_one_step_at_most(records[..records.size - 1], from, hour)
+  }
+}
+
+// Motion that never rises above the high threshold adds none, however often it crosses the low one.
+pub proof fn noise_near_low_adds_no_step(records: [Record], from: Size, hour: Int) {
+  require from <= records.size
+  require every count in from + 1..=records.size { not ends_high(records[..count]) }
+
+  claim steps_in(records, hour) == steps_in(records[..from], hour)
+
+  if from < records.size {
+    noise_near_low_adds_no_step(records[..records.size - 1], from, hour)
+  }
+}
+
+// The opposite harm is a step that's missed. A swing across both thresholds always counts.
+pub proof fn a_swing_adds_a_step(records: [Record], next: Record) {
+  require ends_low(records), ends_high(records + [next])
+
+  spec hour = next.time / 3_600_000
+  claim steps_in(records + [next], hour) == steps_in(records, hour) + 1
 }
