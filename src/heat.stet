@@ -29,8 +29,19 @@ pub type Verdict =
 // Her steps an hour, and her baseline's.
 pub data Comparison { rate: Rate, usual: Rate }
 
+pub spec fn can_be_assessed(history: History, hour: Hour, policy: Policy) -> Bool {
+  rate_at(history, hour) is not none
+    and earlier_rates(history, hour, policy.window).size >= policy.min_days
+}
+
 // Returns none if too little of the hour was recorded, or if it has too few baseline days.
 pub fn compare(history: History, hour: Hour, policy: Policy) -> Comparison? {
+  claim (result is not none) == can_be_assessed(history, hour, policy)
+  claim if result is some(comparison) {
+    comparison.rate == rate_at(history, hour)
+      and comparison.usual == usual_rate(earlier_rates(history, hour, policy.window))
+  }
+
   rate = try rate_at(history, hour)
   earlier = earlier_rates(history, hour, policy.window)
   if earlier.size < policy.min_days { return none }
@@ -94,6 +105,12 @@ pub fn assess(history: History, hours: [Hour], policy: Policy) -> Verdict {
       earlier_rates(history, hour, policy.window).size < policy.min_days
     })
 
+  // The count that she's given is the highest among the download's hours.
+  claim if result is :not_yet_assessable(days) {
+    (any hour in hours { earlier_rates(history, hour, policy.window).size == days })
+      and every hour in hours { earlier_rates(history, hour, policy.window).size <= days }
+  }
+
   // She's flagged only for whole runs of three or more raised hours that reach into the download.
   claim if result is :in_heat(spells) {
     not spells.is_empty() and every spell in spells {
@@ -107,6 +124,11 @@ pub fn assess(history: History, hours: [Hour], policy: Policy) -> Verdict {
       result is :in_heat(spells) and any spell in spells { spell.first <= hour <= spell.last }
     }
   }
+
+  // She's only cleared on three or more hours, and only passed over for want of them.
+  spec assessable = hours.filter(hour => can_be_assessed(history, hour, policy))
+  claim if result is :no_sign(cleared) { cleared == assessable and cleared.size >= 3 }
+  claim if result is :too_little_recorded { assessable.size < 3 }
 
   day_counts = hours.map(hour => earlier_rates(history, hour, policy.window).size)
   baseline_days = day_counts.max() else return :too_little_recorded

@@ -85,3 +85,21 @@ test "later days are no baseline for an old download" {
 test "a download too short to show a heat doesn't clear her" {
   expect assess(steady_cow(7, 200), day(7)[..each(0..3)], policy) == :too_little_recorded
 }
+
+test "the baseline days that she's given are the most that any of the download's hours has" {
+  var history = steady_cow(2, 200)
+  history.record([day(3)[5], day(4)[5]], 200)
+  history.record(day(5), 200)
+  expect assess(history, day(5), policy) == :not_yet_assessable(5)
+}
+
+test "an hour with too little recording, or too few baseline days, splits a run" {
+  var history = steady_cow(5, 200)
+  is_short = each(true, false)
+  history.record(day(6).filter(hour => is_short or hour != 146), 200)
+  history.record([168, 169, 171, 172], 900)
+  history.add(Map.of_pairs([
+    (170, Tally { steps: 900, recorded_ms: if is_short { 60_000 } else { hour_ms } }),
+  ]))
+  expect assess(history, day(7)[..5], policy) == :no_sign([168, 169, 171, 172])
+}

@@ -19,6 +19,7 @@ pub fn Entry.of_verdict(history: History, verdict: Verdict, policy: Policy, loca
   claim result.cow == history.cow
   claim (result.section is :in_heat) == (verdict is :in_heat(_))
   claim (result.section is :not_yet) == (verdict is :not_yet_assessable(_))
+  claim (result.section is :no_sign) == (verdict is :no_sign(_))
 
   cow = history.cow
   match verdict {
