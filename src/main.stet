@@ -56,6 +56,8 @@ fn repeated_cow(files: [cli.File]) -> Text? {
 
 // Adds the download to the cow's saved history, and returns the whole of it.
 fn save_download(folder: Path, cow: Str, download: Download) -> History {
+  claim if succeeds { result.cow == cow }
+
   var updated = History.new(cow)
   io.update("{folder}/{cow}.history", saved => {
     updated = history.load(cow, saved)
@@ -79,6 +81,25 @@ fn problems_in(download: Download) -> List<Text> {
 
 // Trouble with one cow's files goes in her outcome, so that the rest of the herd is still assessed.
 fn assess_cow(file: cli.File, folder: Path, policy: Policy, local: Zone) -> Outcome {
+  // What's measured is her file, and that's what goes into her history.
+  claim before activity.measure(contents) {
+    last io.read(path, _) returned bytes and path == file.path() and contents == bytes
+  }
+
+  claim before save_download(into, name, added) {
+    into == folder
+      and name == cow_of(file.text())
+      and last activity.measure(_) returned measured
+      and identical(added, measured)
+  }
+
+  // She's judged against that history, on this download's hours alone.
+  claim before heat.assess(judged, hours, rules) {
+    rules == policy
+      and (last save_download(_, _, _) returned saved and identical(judged, saved))
+      and (last activity.measure(_) returned measured and hours == measured.hours.keys())
+  }
+
   cow = cow_of(file.text())
   download = activity.measure(io.read(file.path())) catch e {
     return Outcome {
@@ -108,6 +129,15 @@ fn report_error(exit_code: u8, message: Str) -> u8 {
 }
 
 fn main() -> u8 {
+  // Every cow is judged by the options that were given.
+  claim before assess_cow(_, _, rules, _) {
+    any cli.read<Options>(_, _, _, _, _) returned given {
+      rules.window == given.window
+        and rules.min_days == given.min_days
+        and rules.rise_percent == given.rise
+    }
+  }
+
   options = cli.read<Options>("collar") catch e { return cli.report(e) }
   if repeated_cow(options.files) is some(cow) {
     return report_error(2, "more than one file is for cow {cow}")

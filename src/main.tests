@@ -3,6 +3,7 @@ import server/scenarios {
   check_all_or_nothing, check_concurrent, CommandResult, read_file_bytes, run_command,
   start_command, write_file,
 }
+import ./activity { Tally, hour_ms }
 import ./collars { download, midnight, minute, record, standing, upright }
 
 fn with_tool(scene: fn()) { scenarios.run(main, autostart: false, scene) }
@@ -153,6 +154,70 @@ test "a heat that spans midnight and two downloads is reported whole" with scena
 
     write_file("a.bin", download(1, 0, [15]))
     expect run_command(command).stdout.contains("a  2027-01-07 22:00 to 2027-01-08 01:00")
+  })
+}
+
+test "a heat that's over isn't flagged again by later downloads" with scenarios {
+  with_tool(() => {
+    command = "--history herd --min-days 1 a.bin"
+    for day, pace in [3, 3, 15] {
+      write_file("a.bin", download(day, 2, [pace, pace, pace]))
+      expect run_command(command).stdout.starts_with("Likely in heat: 1 cow") == (day == 2)
+    }
+
+    write_file("a.bin", download(3, 2, [3, 3, 3]))
+    expect run_command(command) == CommandResult {
+      stdout: """
+        Likely in heat: 0 cows
+        No sign of heat: 1 cow
+          a  3 hours assessed, 180 steps an hour against her usual 180
+
+        """,
+    }
+  })
+}
+
+// Gives cow a the same steps in each of the first three hours of these days, counted from today.
+fn write_history(days: [Int], steps: Int) {
+  var saved = History.new("a")
+  for day in days {
+    first = midnight / hour_ms + 24 * day
+    saved.add(
+      Map.of([first, first + 1, first + 2], hour => (hour, Tally { steps, recorded_ms: hour_ms }))
+    )
+  }
+
+  write_file("herd/a.history", saved.encode())
+}
+
+test "a baseline reaches back 10 days and needs 7, unless the options say otherwise"
+    with scenarios {
+  (options, days) = each(
+    ("", "6 of 7"),
+    ("--window 9", "5 of 7"),
+    ("--window 11 --min-days 8", "7 of 8"),
+    ("--window 365 --min-days 365", "9 of 365"),
+  )
+
+  with_tool(() => {
+    write_history([-1, -2, -3, -4, -9, -10, -11, -14, -365, -366], 200)
+    write_file("a.bin", download(0, 0, [3]))
+    expect run_command("--history herd a.bin {options}") == CommandResult {
+      stdout: "Likely in heat: 0 cows\nNot yet assessable: 1 cow\n  a  {days} baseline days\n",
+    }
+  })
+}
+
+test "heat takes a rise of 100%, unless the options say otherwise" with scenarios {
+  (options, usual, is_heat) =
+    each(("", 450, true), ("", 451, false), ("--rise 50", 600, true), ("--rise 50", 601, false))
+
+  with_tool(() => {
+    write_history([-1, -2, -3, -4, -5, -6, -7], usual)
+    write_file("a.bin", download(0, 0, [15, 15, 15]))
+    stdout = run_command("--history herd a.bin {options}").stdout
+    expect stdout.ends_with("900 steps an hour against her usual {usual}\n")
+    expect stdout.starts_with("Likely in heat: 1 cow") == is_heat
   })
 }
 
