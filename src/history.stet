@@ -1,10 +1,15 @@
 // One cow's tallies from all of her downloads, which are kept between runs.
 import bytes { Bytes }
+import crc
 import ./activity { Hour, Tally }
 
 pub type History { pub readonly cow: Text, pub readonly hours: Map<Hour, Tally> }
 
 History is Bytes { is_saved = true }
+
+// A saved history is this mark, a little-endian CRC-32 of the encoded History, and then that. The
+// first version saved only the encoded History, which never starts with the mark.
+const mark = "cow1"
 
 pub table BadHistory | message: Str {
   unreadable         | "the history is damaged"
@@ -13,18 +18,36 @@ pub table BadHistory | message: Str {
 
 pub fn History.new(cow: Str) -> History { History { cow, hours: Map() } }
 
+// Returns the encoded History in a saved file, or none if it doesn't match its checksum.
+fn checked_body(saved: [u8]) -> [u8]? {
+  if not saved.starts_with(mark) { return saved }
+  checksum = try saved.le32(mark.size)
+  body = saved[mark.size + 4..]
+  if crc.crc32(0, body) == checksum { body } else { none }
+}
+
 // Reads the cow's saved history, or starts one if nothing is saved.
 pub fn load(cow: Str, saved: [u8]?) -> History {
   claim if succeeds { result.cow == cow }
   claim if saved is none { succeeds and result.hours.is_empty() }
 
   contents = saved else return History.new(cow)
-  history = bytes.try_decode<History>(contents) else fail BadHistory.unreadable
+  body = checked_body(contents) else fail BadHistory.unreadable
+  history = bytes.try_decode<History>(body) else fail BadHistory.unreadable
   if history.cow != cow { fail BadHistory.another_cow }
   history
 }
 
-pub fn History.encode(self) -> List<u8> { bytes.encode(self) }
+pub fn History.encode(self) -> List<u8> {
+  // What's saved loads again, and is the same.
+  claim load(@cow, result) == self
+
+  body = bytes.encode(self)
+  var saved = copy mark.bytes
+  saved.put_le32(crc.crc32(0, body))
+  saved.extend(body)
+  saved
+}
 
 claim every history: History { bytes.try_decode<History>(bytes.encode(history)) == history }
 

@@ -30,3 +30,21 @@ test "a history that's cut short is refused, and isn't taken for a new one" {
   saved = history.encode()
   expect load("daisy", saved[..each(0..saved.size)]) fails :unreadable
 }
+
+test "a history with any one bit changed is refused" {
+  var history = History.new("daisy")
+  history.add(one_hour(6, 100, 60))
+  var saved = history.encode()
+  saved[each(0..saved.size)] ^= u8(1) << each(0..8)
+  expect load("daisy", saved) fails :unreadable
+}
+
+test "histories that are already saved still load, with or without a checksum" {
+  header: List<u8> = each([], [0x63, 0x6f, 0x77, 0x31, 0xd4, 0x7e, 0xbb, 0x8c])
+  body: List<u8> = [
+    0x82, 0xcb, 0x05, 0xdd, 0x2b, 0x62, 0x06, 0x82, 0x01, 0x9d, 0xe1, 0xf9, 0x18, 0x3c, 0x19, 0x60,
+    0xea, 0x45, 0x64, 0x61, 0x69, 0x73, 0x79,
+  ]
+
+  expect load("daisy", header + body).hours == one_hour(6, 60, 1)
+}
