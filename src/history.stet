@@ -57,11 +57,21 @@ spec fn fuller(saved: Tally?, new: Tally?) -> Tally? {
   if new is none { saved } else { new }
 }
 
+// Whether `after` is `before` with the download added.
+pub spec fn is_merge(after: History, before: History, download: Map<Hour, Tally>) -> Bool {
+  every hour: Hour {
+    after.hours.get(hour) == fuller(before.hours.get(hour), download.get(hour))
+  }
+}
+
 // Where two downloads share an hour, this keeps the one that recorded more of it.
 pub fn History.add(edit self, download: Map<Hour, Tally>) {
   claim @cow == old @cow
-  claim every hour: Hour {
-    @hours.get(hour) == fuller((old @hours).get(hour), download.get(hour))
+  claim is_merge(self, old self, download)
+
+  // Recording that's been saved is never lost.
+  claim every hour, saved in old @hours {
+    @hours.get(hour) is some(kept) and kept.recorded_ms >= saved.recorded_ms
   }
 
   for hour, tally in download {

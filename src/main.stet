@@ -13,6 +13,10 @@ import ./heat { Percent, Policy }
 import ./history { History }
 import ./report { Entry }
 
+// A history is only ever replaced whole, by save_download.
+claim never uses files except [io.read, io.make_folders, io.update, zone.local, system.time_zone]
+claim never uses io.update except [save_download]
+
 // Reads a day's collar files, and reports which cows look to be coming into heat.
 data Options {
   files: Files,         // one for each cow, named after her, as in 0412.bin
@@ -60,6 +64,12 @@ fn save_download(folder: Path, cow: Str, download: Download) -> History {
 
   var updated = History.new(cow)
   io.update("{folder}/{cow}.history", saved => {
+    // What's written is all that was saved, with the download added, and it's what she's judged on.
+    claim if succeeds {
+      history.load(cow, result) == updated
+        and history.is_merge(updated, history.load(cow, saved), download.hours)
+    }
+
     updated = history.load(cow, saved)
     updated.add(download.hours)
     updated.encode()
