@@ -26,6 +26,19 @@ pub type Verdict =
   | too_little_recorded
   | no_sign(assessed: List<Hour>)
 
+// Whether each part of the verdict has some hours, all with a pace and a baseline to show.
+pub spec fn Verdict.can_be_shown(self, history: History, policy: Policy) -> Bool {
+  match self {
+    :in_heat(spells) => every spell in spells {
+      spell.first <= spell.last
+        and every hour in spell.first..=spell.last { can_be_assessed(history, hour, policy) }
+    }
+    :no_sign(hours) => hours.size > 0
+      and every hour in hours { can_be_assessed(history, hour, policy) }
+    :not_yet_assessable(_) | :too_little_recorded => true
+  }
+}
+
 // Her steps an hour, and her baseline's.
 pub data Comparison { rate: Rate, usual: Rate }
 
@@ -129,6 +142,8 @@ pub fn assess(history: History, hours: [Hour], policy: Policy) -> Verdict {
   spec assessable = hours.filter(hour => can_be_assessed(history, hour, policy))
   claim if result is :no_sign(cleared) { cleared == assessable and cleared.size >= 3 }
   claim if result is :too_little_recorded { assessable.size < 3 }
+
+  claim result.can_be_shown(history, policy)
 
   day_counts = hours.map(hour => earlier_rates(history, hour, policy.window).size)
   baseline_days = day_counts.max() else return :too_little_recorded

@@ -16,6 +16,8 @@ table Section  | title: Str {
 pub type Entry { cow: Text, section: Section, details: List<Text> }
 
 pub fn Entry.of_verdict(history: History, verdict: Verdict, policy: Policy, local: Zone) -> Entry {
+  proved require verdict.can_be_shown(history, policy)
+
   claim result.cow == history.cow
   claim (result.section is :in_heat) == (verdict is :in_heat(_))
   claim (result.section is :not_yet) == (verdict is :not_yet_assessable(_))
@@ -59,6 +61,9 @@ fn times_of(spell: Spell, local: Zone) -> Text {
 
 // Averages over hours that were assessed.
 fn pace_in(hours: [Hour], history: History, policy: Policy) -> Text {
+  // A panic here would lose the whole herd's report.
+  proved require not hours.is_empty()
+  proved require every hour in hours { heat.can_be_assessed(history, hour, policy) }
   require not hours.is_empty()
 
   var rates = 0, usuals = 0
