@@ -1,10 +1,12 @@
 // These tests run the real main on a simulated machine.
+import random
 import server/scenarios {
   check_all_or_nothing, check_concurrent, CommandResult, read_file_bytes, run_command,
   start_command, write_file,
 }
 import ./activity { Tally, hour_ms }
 import ./collars { download, midnight, minute, record, standing, upright }
+import ./model { Cow, Rules, Walk }
 
 fn with_tool(scene: fn()) { scenarios.run(main, autostart: false, scene) }
 
@@ -241,5 +243,38 @@ test "two runs at once both reach the history" with scenarios {
   with_tool(() => {
     prepare_downloads()
     check_concurrent("--history herd tue/a.bin", "--history herd wed/a.bin")
+  })
+}
+
+// Five nights of downloads, which start around midnight and may overlap, be empty or come late.
+test "the command agrees with a plain model of it" (seed: Int) with scenarios {
+  var rng = random.new(seed)
+  rules = Rules {
+    window: 2 + rng.below(2),
+    min_days: 1 + rng.below(2),
+    rise: 50 + 50 * rng.below(2),
+  }
+
+  command = "--history herd --window {rules.window} --min-days {rules.min_days} --rise {rules.rise} b.bin a.bin"
+  with_tool(() => {
+    var herd: List<Cow> = [Cow { name: "a" }, Cow { name: "b" }]
+    for run in 0..10 {
+      night = if rng.below(6) == 0 { rng.below(5) } else { run / 2 }
+      first = 24 * night + 22 + rng.below(3)
+      hours = List.filled_by([0, 1, 3, 4, 5, 5][rng.below(6)], index => first + index)
+      for edit cow in herd {
+        is_lively = night >= 2 and rng.below(2) == 0
+        walks = hours.map(hour => Walk {
+          hour,
+          minutes: [19, 20, 20, 20, 20, 20, 21, 21][rng.below(8)],
+          steps: rng.below(60) + if is_lively { 90 } else { 0 },
+        })
+
+        write_file("{cow.name}.bin", model.file_of(walks))
+        cow.walks.extend(walks)
+      }
+
+      expect run_command(command) == CommandResult { stdout: model.report_on(herd, hours, rules) }
+    }
   })
 }
