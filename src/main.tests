@@ -76,6 +76,64 @@ test "a damaged or missing file is reported, and the rest is still assessed" wit
   })
 }
 
+test "a wrong length in mid-file keeps the hours before it, and none after it" with scenarios {
+  with_tool(() => {
+    write_history([-1], 180)
+    before = download(0, 0, [15, 15, 15])
+    write_file("a.bin", before + [1, 2, 3] + download(0, 3, [15]))
+    expect run_command("--history herd --min-days 1 a.bin") == CommandResult {
+      exit_code: 1,
+      stdout: """
+        Likely in heat: 1 cow
+          a  2027-01-07 00:00 to 03:00, 900 steps an hour against her usual 180
+             part of her file couldn't be used
+
+        """,
+      stderr: """
+        collar: a.bin: reading ended at byte offset 211680: the record's time is impossible, so the one at 211666 may have the wrong length
+
+        """,
+    }
+
+    expect history.load("a", read_file_bytes("herd/a.history")).hours.size == 6
+  })
+}
+
+test "each of a cow's troubles is reported, and the next cow is still assessed" with scenarios {
+  with_tool(() => {
+    write_file("a.bin", standing(3)[..40] + [0x00, 0x7e, 1, 2, 3])
+    write_file("herd/a.history/stray", "")
+    write_file("b.bin", standing(3))
+    expect run_command("--history herd a.bin b.bin") == CommandResult {
+      exit_code: 1,
+      stdout: """
+        Likely in heat: 0 cows
+        Not assessed: 1 cow
+          a  her history can't be updated
+        Not yet assessable: 1 cow
+          b  0 of 7 baseline days
+
+        """,
+      stderr: """
+        collar: a.bin: reading ended at byte offset 42: the record's length is 3, not 14
+        collar: a.bin: skipped 1 record with a reading that isn't a finite number
+        collar: herd/a.history: it's a folder
+
+        """,
+    }
+  })
+}
+
+test "cows whose names differ only in case have their own histories" with scenarios {
+  with_tool(() => {
+    for cow in ["Mo", "mo"] { write_file("{cow}.bin", standing(3)) }
+    expect run_command("--history herd Mo.bin mo.bin").exit_code == 0
+    for cow in ["Mo", "mo"] {
+      expect history.load(cow, read_file_bytes("herd/{cow}.history")).hours.size == 1
+    }
+  })
+}
+
 test "a download with no recorded time isn't assessed, and adds no hour" with scenarios {
   has_baseline = each(false, true)
   file = each(
@@ -121,6 +179,7 @@ test "a command that can't start says why, and saves nothing" with scenarios {
     ("a.bin", "--history"),
     ("--history herd", "FILE"),
     ("--history herd a.bin old/a.dat", "more than one file is for cow a"),
+    ("--history herd a.bin b.bin a.bin", "more than one file is for cow a"),
     ("--history herd --min-days 0 a.bin", "--min-days"),
     ("--history herd --window 5 a.bin", "--min-days is more than --window"),
     ("--history a.bin a.bin", "a.bin"),
