@@ -5,6 +5,8 @@
 - **How does a wrong length show, when records have no length field?** At the end of a file, bytes are left over. In the middle, the records after it are out of line, so reading ends at the first impossible timestamp, and the message also gives the offset of the record before it, which is the likely culprit.
 - **Are the numbers right for this herd?** The spec gives none. The step thresholds, the filter's time constant and the rule for heat are judgment, and have only met made-up data.
 - **How far must activity exceed the baseline?** Half of all ordinary hours exceed it a little, so we ask for a margin, kept up for three hours in a row.
+- **Can a working collar give two records the same time?** We allow it, in case its clock is coarse: their steps count, and they add no recorded time. So a clock that sticks for a while makes that one hour look busier than it was.
+- **Is a file with no recorded time a fault?** An empty file, one of zeros and one whose clock never moves are all read in full, so the exit code is 0, and only the report shows that she's "Not assessed".
 
 ## Rules that must always hold
 1. A step counts only when the motion rises above the high threshold after it last fell below the low one, so noise near one threshold never counts twice.
@@ -19,6 +21,7 @@
 - A gap of over a second, or a clock that goes back, is a break. It isn't recorded time, and the filter and the step detector start afresh after it.
 - A timestamp is impossible if it's over 366 days from the one before, or in the year 9999 or later. The records before a damaged one are still used.
 - A record with a reading that's infinite or not a number is skipped and reported, and reading goes on.
+- An hour with no recorded time isn't part of a download, and isn't saved.
 - An hour counts if at least 20 minutes of it were recorded, and its steps are scaled up to a full hour. An hour that doesn't count ends a run of raised hours.
 - Baseline days are counted for each hour: they're the days in the window on which that hour counts. The report gives the highest count among the download's hours. Of an even number of days, the median is the higher of the middle two.
 - Hours are UTC hours, so after the clocks change, a cow's routine is an hour out from her baseline for a few days.
@@ -27,3 +30,4 @@
 - Where two downloads share an hour, the one that recorded more of it is kept, or on a tie the one that was read last.
 - Two files for one cow in the same run are refused. Names are matched exactly, after dropping the folder and the last extension.
 - A history is FOLDER/COW.history, and is never trimmed. One that's damaged or is another cow's is reported and left alone. Removing it starts her baseline again.
+- A history has a checksum. One that was saved without a checksum is accepted if it can be decoded, and gains one when it's next saved.
