@@ -238,6 +238,39 @@ test "a heat that's over isn't flagged again by later downloads" with scenarios 
   })
 }
 
+// Her recording from one minute up to another, both counted from the midnight that starts today.
+fn recording(from: Int, to: Int, pace: Int) -> List<u8> {
+  var file = List<u8>()
+  for minutes in from..to { file.append(minute(midnight + minutes * 60_000, pace)) }
+  file
+}
+
+test "a cow isn't cleared on her evening, when the rest of her day has no baseline yet"
+    with scenarios {
+  with_tool(() => {
+    command = "--history herd --min-days 1 a.bin"
+    write_file("a.bin", download(-1, 21, [3, 3, 3]))
+    expect run_command(command).exit_code == 0
+
+    write_file("a.bin", download(0, 18, [15, 15, 15, 3, 3, 3]))
+    expect run_command(command) == CommandResult {
+      stdout: "Likely in heat: 0 cows\nNot yet assessable: 1 cow\n  a  0 of 1 baseline days\n",
+    }
+  })
+}
+
+test "a day that ends in the hour that it began in is no baseline day for itself" with scenarios {
+  start = 6 * 60 + each(10, 30)
+  with_tool(() => {
+    for day in 0..2 {
+      write_file("a.bin", recording(start + day * 1440, start + (day + 1) * 1440, 3))
+      expect run_command("--history herd --min-days 2 a.bin") == CommandResult {
+        stdout: "Likely in heat: 0 cows\nNot yet assessable: 1 cow\n  a  {day} of 2 baseline days\n",
+      }
+    }
+  })
+}
+
 // Gives cow a the same steps in each of the first three hours of these days, counted from today.
 fn write_history(days: [Int], steps: Int) {
   var saved = History.new("a")
