@@ -110,6 +110,18 @@ spec fn is_in_three_raised_hours(history: History, hour: Hour, policy: Policy) -
   }
 }
 
+// Whether this hour and the next two are in the download and count, so a heat could be in them.
+spec fn could_hold_a_heat(history: History, hours: [Hour], first: Hour) -> Bool {
+  every hour in first..=first + 2 { rate_at(history, hour) is not none and hours.has(hour) }
+}
+
+// Whether this hour and the next two all have fewer baseline days than `days`.
+spec fn all_lack_days(history: History, first: Hour, window: Days, days: Int) -> Bool {
+  every hour in first..=first + 2 {
+    if Hour.of(hour) is some(valid) { earlier_rates(history, valid, window).size < days }
+  }
+}
+
 // Judges the hours of a download, which has to be in the history already.
 pub fn assess(history: History, hours: [Hour], policy: Policy) -> Verdict {
   // With too few baseline days she's not yet assessable, whatever she did.
@@ -122,6 +134,19 @@ pub fn assess(history: History, hours: [Hour], policy: Policy) -> Verdict {
   claim if result is :not_yet_assessable(days) {
     (any hour in hours { earlier_rates(history, hour, policy.window).size == days })
       and every hour in hours { earlier_rates(history, hour, policy.window).size <= days }
+  }
+
+  // Where a whole heat could have gone unseen for want of a baseline, she's never cleared, it isn't
+  // blamed on the recording, and she isn't told that she has more days than those hours do.
+  claim every first in hours {
+    if could_hold_a_heat(history, hours, first) {
+      match result {
+        :in_heat(_) => true
+        :not_yet_assessable(days) => not all_lack_days(history, first, policy.window, days)
+        :no_sign(_) | :too_little_recorded =>
+          not all_lack_days(history, first, policy.window, policy.min_days)
+      }
+    }
   }
 
   // She's flagged only for whole runs of three or more raised hours that reach into the download.
