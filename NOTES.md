@@ -5,13 +5,14 @@
 - **How does a wrong length show, when records have no length field?** At the end of a file, bytes are left over. In the middle, the records after it are out of line, so reading ends at the first impossible timestamp, and the message also gives the offset of the record before it, which is the likely culprit.
 - **Are the numbers right for this herd?** The spec gives none. The step thresholds, the filter's time constant and the rule for heat are judgment, and have only met made-up data.
 - **How far must activity exceed the baseline?** Half of all ordinary hours exceed it a little, so we ask for a margin, kept up for three hours in a row.
+- **What if only part of her day has enough baseline days?** The spec counts days for the cow, and we count them for each hour. The hours that have enough can flag her. Otherwise, three in a row that don't make her not yet assessable, since a whole heat could be in them. One or two are just left out.
 - **Can a working collar give two records the same time?** We allow it, in case its clock is coarse: their steps count, and they add no recorded time. So a clock that sticks for a while makes that one hour look busier than it was.
 - **Is a file with no recorded time a fault?** An empty file, one of zeros and one whose clock never moves are all read in full, so the exit code is 0, and only the report shows that she's "Not assessed".
 
 ## Rules that must always hold
 1. A step counts only when the motion rises above the high threshold after it last fell below the low one, so noise near one threshold never counts twice.
 2. A cow is compared only with her own earlier days.
-3. A cow with too few baseline days is reported as not yet assessable, and is never flagged.
+3. A cow with too few baseline days is reported as not yet assessable, and is never flagged. A few hours that do have a baseline never clear her for the rest of the day.
 4. A cow whose activity stays raised is flagged with those hours, even across midnight or across two downloads. No other cow is flagged.
 5. A record of the wrong length ends that file's reading, and I'm told its byte offset. The rest of the herd is still assessed.
 6. Reading a download twice never counts it twice, and a failed run never loses a cow's history.
@@ -23,7 +24,8 @@
 - A record with a reading that's infinite or not a number is skipped and reported, and reading goes on.
 - An hour with no recorded time isn't part of a download, and isn't saved.
 - An hour counts if at least 20 minutes of it were recorded, and its steps are scaled up to a full hour. An hour that doesn't count ends a run of raised hours.
-- Baseline days are counted for each hour: they're the days in the window on which that hour counts. The report gives the highest count among the download's hours. Of an even number of days, the median is the higher of the middle two.
+- Baseline days are counted for each hour: they're the days in the window on which that hour counts. Of an even number of days, the median is the higher of the middle two.
+- For the report's count of baseline days, each three hours in a row that count in the download get the highest of their counts, and the lowest of those is given. If there are no such three, it's the highest of any hour. A cow that isn't flagged is not yet assessable if that's under the minimum.
 - Hours are UTC hours, so after the clocks change, a cow's routine is an hour out from her baseline for a few days.
 - A download may start at any time and be of any length. All of its hours are assessed, whatever today's date is. A run of raised hours that has only just begun is flagged by the next download.
 - If a download has no recorded time, or if the cow has a baseline but isn't flagged and fewer than three hours can be assessed, she's listed as "Not assessed". A cow with no file isn't listed.

@@ -122,18 +122,66 @@ spec fn all_lack_days(history: History, first: Hour, window: Days, days: Int) ->
   }
 }
 
+// Whether a heat could be in three of the download's hours that all have fewer days than `days`.
+spec fn has_blind_spot(history: History, hours: [Hour], window: Days, days: Int) -> Bool {
+  any first in hours {
+    could_hold_a_heat(history, hours, first) and all_lack_days(history, first, window, days)
+  }
+}
+
+// Returns the most baseline days among this hour and the next two, if a heat could be in them.
+fn days_for_heat_at(history: History, hours: [Hour], first: Hour, window: Days) -> Size? {
+  claim (result is not none) == could_hold_a_heat(history, hours, first)
+  claim if result is some(days) {
+    all_lack_days(history, first, window, days + 1)
+      and not all_lack_days(history, first, window, days)
+  }
+
+  var most: Size = 0
+  for hour in first..first + least_spell_hours {
+    if rate_at(history, hour) is none or not hours.has(hour) { return none }
+    most = max(most, earlier_rates(history, hour, window).size)
+  }
+
+  most
+}
+
+// Each hour has its own count of baseline days. A download's is the lowest that any three hours in
+// a row reach, so a few hours can't speak for the day, and one thin hour doesn't hold it back. If
+// no three in a row count, it's the highest of any hour. It's none if there are no hours.
+fn baseline_days(history: History, hours: [Hour], window: Days) -> Size? {
+  claim (result is none) == hours.is_empty()
+  claim if result is some(days) {
+    any hour in hours { earlier_rates(history, hour, window).size >= days }
+  }
+
+  claim if result is some(days) {
+    if any first in hours { could_hold_a_heat(history, hours, first) } {
+      has_blind_spot(history, hours, window, days + 1)
+        and not has_blind_spot(history, hours, window, days)
+    } else {
+      every hour in hours { earlier_rates(history, hour, window).size <= days }
+    }
+  }
+
+  hours.filter_map(first => days_for_heat_at(history, hours, first, window)).min()
+    else hours.map(hour => earlier_rates(history, hour, window).size).max()
+}
+
 // Judges the hours of a download, which has to be in the history already.
 pub fn assess(history: History, hours: [Hour], policy: Policy) -> Verdict {
-  // With too few baseline days she's not yet assessable, whatever she did.
-  claim (result is :not_yet_assessable(_))
-    == (not hours.is_empty() and every hour in hours {
-      earlier_rates(history, hour, policy.window).size < policy.min_days
-    })
+  // With too few baseline days in every hour she's not yet assessable, whatever she did.
+  spec has_no_baseline = not hours.is_empty() and every hour in hours {
+    earlier_rates(history, hour, policy.window).size < policy.min_days
+  }
 
-  // The count that she's given is the highest among the download's hours.
+  claim if has_no_baseline { result is :not_yet_assessable(_) }
+
+  // She's only told so for that, or for a blind spot, and she's given the download's count.
   claim if result is :not_yet_assessable(days) {
-    (any hour in hours { earlier_rates(history, hour, policy.window).size == days })
-      and every hour in hours { earlier_rates(history, hour, policy.window).size <= days }
+    (has_no_baseline or has_blind_spot(history, hours, policy.window, policy.min_days))
+      and days == baseline_days(history, hours, policy.window)
+      and days < policy.min_days
   }
 
   // Where a whole heat could have gone unseen for want of a baseline, she's never cleared, it isn't
@@ -170,13 +218,12 @@ pub fn assess(history: History, hours: [Hour], policy: Policy) -> Verdict {
 
   claim result.can_be_shown(history, policy)
 
-  day_counts = hours.map(hour => earlier_rates(history, hour, policy.window).size)
-  baseline_days = day_counts.max() else return :too_little_recorded
-  if baseline_days < policy.min_days { return :not_yet_assessable(baseline_days) }
-
   var spells = hours.sorted().filter_map(hour => spell_around(history, hour, policy))
   spells.dedup()
   if not spells.is_empty() { return :in_heat(spells) }
+
+  days = baseline_days(history, hours, policy.window) else return :too_little_recorded
+  if days < policy.min_days { return :not_yet_assessable(days) }
 
   assessed = hours.filter(hour => compare(history, hour, policy) is not none)
   if assessed.size < least_spell_hours { :too_little_recorded } else { :no_sign(assessed) }

@@ -86,11 +86,48 @@ test "a download too short to show a heat doesn't clear her" {
   expect assess(steady_cow(7, 200), day(7)[..each(0..3)], policy) == :too_little_recorded
 }
 
-test "the baseline days that she's given are the most that any of the download's hours has" {
+test "one hour with more baseline days only sets her count if no three in a row were recorded" {
   var history = steady_cow(2, 200)
   history.record([day(3)[5], day(4)[5]], 200)
   history.record(day(5), 200)
-  expect assess(history, day(5), policy) == :not_yet_assessable(5)
+  expect assess(history, day(5), policy) == :not_yet_assessable(3)
+  expect assess(history, day(5)[4..6], policy) == :not_yet_assessable(5)
+}
+
+test "three hours in a row with too few baseline days keep her from being cleared, and two don't" {
+  thin_hours = each(1..=21)
+  var history = steady_cow(5, 200)
+  history.record(day(6)[thin_hours..], 200)
+  history.record(day(7), 200)
+  expect assess(history, day(7), policy)
+    == if thin_hours < 3 { :no_sign(day(7)[thin_hours..]) } else { :not_yet_assessable(6) }
+
+  // The hours that do have a baseline can still flag her.
+  history.record(day(7)[21..], 900)
+  expect assess(history, day(7), policy) == :in_heat([Spell { first: 189, last: 191 }])
+}
+
+test "hours that never count don't keep her from being cleared" {
+  var history = History.new("daisy")
+  for number in 0..=7 {
+    history.record(day(number)[6..], 200)
+    history.add(Map.of(day(number)[..6], hour => (hour, Tally { recorded_ms: 60_000 })))
+  }
+
+  expect assess(history, day(7), policy) == :no_sign(day(7)[6..])
+}
+
+test "each day's download adds one baseline day, whatever minute they start at" {
+  start = each(1..60)
+  var history = History.new("daisy")
+  for number in 0..=7 {
+    var download = Map.of(day(number), hour => (hour, Tally { recorded_ms: hour_ms }))
+    download[number * 24] = Tally { recorded_ms: (60 - start) * 60_000 }
+    download[number * 24 + 24] = Tally { recorded_ms: start * 60_000 }
+    history.add(download)
+    verdict = assess(history, download.keys(), policy)
+    expect if number < 7 { verdict == :not_yet_assessable(number) } else { verdict is :no_sign(_) }
+  }
 }
 
 test "an hour with too little recording, or too few baseline days, splits a run" {

@@ -47,6 +47,15 @@ fn Cow.is_raised(self, hour: Int, rules: Rules) -> Bool {
   rate >= usual + 100 and 100 * rate >= (100 + rules.rise) * usual
 }
 
+fn Cow.baseline_days(self, hours: [Int], rules: Rules) -> Int? {
+  counted = hours.filter(hour => @rate(hour) is not none)
+  var groups = counted
+    .map(first => counted.filter(hour => first <= hour <= first + 2))
+    .filter(group => group.size == 3)
+  if groups.is_empty() { groups.push(hours) }
+  groups.filter_map(group => group.map(hour => @baseline(hour, rules).size).max()).min()
+}
+
 fn Cow.pace_text(self, hours: [Int], rules: Rules) -> Text {
   paces = hours.filter_map(hour => @paces(hour, rules))
   rate = paces.sum(pace => pace.0) / paces.size
@@ -58,11 +67,6 @@ fn clock(hour: Int) -> Text { "{(hour % 24).zero_pad(2)}:00" }
 
 // Her section's title, and her lines in it.
 fn Cow.entry(self, hours: [Int], rules: Rules) -> (Text, List<Text>) {
-  days = hours.map(hour => @baseline(hour, rules).size).max()
-  if days is some(most) and most < rules.min_days {
-    return ("Not yet assessable", ["{most} of {rules.min_days} baseline days"])
-  }
-
   var spells = List<Text>()
   for run in List.filled_by(240, hour => hour).split_where(hour => not @is_raised(hour, rules)) {
     if run.size < 3 or not run.any(hour => hours.has(hour)) { continue }
@@ -72,6 +76,10 @@ fn Cow.entry(self, hours: [Int], rules: Rules) -> (Text, List<Text>) {
   }
 
   if not spells.is_empty() { return ("Likely in heat", spells) }
+  if @baseline_days(hours, rules) is some(days) and days < rules.min_days {
+    return ("Not yet assessable", ["{days} of {rules.min_days} baseline days"])
+  }
+
   assessed = hours.filter(hour => @paces(hour, rules) is not none)
   if assessed.size < 3 { return ("Not assessed", ["too few hours were recorded"]) }
   ("No sign of heat", ["{assessed.size} hours assessed, {@pace_text(assessed, rules)}"])
