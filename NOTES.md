@@ -1,12 +1,13 @@
 # Notes
 
 ## Open questions
+- **Should "No sign of heat" say more?** It's also given for a dead sensor, an old file, a heat that has just begun, and a day with only three hours recorded. REVIEWS.md has these cases, and others to decide.
 - **What is the collar's exact record?** The spec gives no layout or units. We take 14 bytes, little-endian, with no header: a 64-bit count of milliseconds since 1970 UTC, then x, y and z in g. Check that against a real download.
 - **How does a wrong length show, when records have no length field?** At the end of a file, bytes are left over. In the middle, the records after it are out of line, so reading ends at the first impossible timestamp, and the message also gives the offset of the record before it, which is the likely culprit.
 - **Are the numbers right for this herd?** The spec gives none. The step thresholds, the filter's time constant and the rule for heat are judgment, and have only met made-up data.
 - **How far must activity exceed the baseline?** Half of all ordinary hours exceed it a little, so we ask for a margin, kept up for three hours in a row.
 - **What if only part of her day has enough baseline days?** The spec counts days for the cow, and we count them for each hour. The hours that have enough can flag her. Otherwise, three in a row that don't make her not yet assessable, since a whole heat could be in them. One or two are just left out.
-- **Can a working collar give two records the same time?** We allow it, in case its clock is coarse: their steps count, and they add no recorded time. So a clock that sticks for a while makes that one hour look busier than it was.
+- **Can a working collar give two records the same time?** We allow it, in case its clock is coarse: their steps count, and they add no recorded time. So a clock that sticks for hours puts all of their steps in one, which can hide a heat or complete a false one.
 - **Is a file with no recorded time a fault?** An empty file, one of zeros and one whose clock never moves are all read in full, so the exit code is 0, and only the report shows that she's "Not assessed".
 
 ## Rules that must always hold

@@ -7,7 +7,7 @@ I read the code and its claims, ran `stet test --for 2m`, and tried the built pr
 - Links, pipes, odd and non-UTF-8 names, seven values of TZ, a failed save, full output, 200 kills and four runs at once. No history was lost.
 - 5,000 cows of an hour each (2.5 s), 100 records a second, and a year in one file of 1.8 GB (5 s).
 
-### Bugs
+### Bugs, both since fixed
 1. **A cow in heat, with too few baseline days, is cleared.** Fit her collar at 21:00 on 1 January, and download at each midnight. On the 8th she walks 840 more steps an hour from 02:00 to 10:00. Those hours, and all others before 21:00, have 6 baseline days, so by SPEC.md she's not yet assessable. The program printed "No sign of heat", with "3 hours assessed, 60 steps an hour against her usual 60". It does the same to a settled cow whose collar lately stopped at 03:00 on four days.
 2. **A whole day's recording is called too short.** Download every day at 06:10, or at any time that isn't on the hour. The first download has no earlier day, so it should give "0 of 7 baseline days", and the seventh "6 of 7". The program gave "1 of 7" for the first, and for the seventh "Not assessed: too few hours were recorded", which points to a broken collar.
 
