@@ -35,13 +35,13 @@ pub fn minute(start: Int, steps: Int) -> List<u8> {
   file
 }
 
-// A download that starts on the given day and hour. It has the first 21 minutes of each hour, with
+// A download that starts on the given day and hour. It has the first `minutes` of each hour, with
 // that hour's entry in `paces` as the steps in each minute.
-pub fn download(day: Int, hour: Int, paces: [Int]) -> List<u8> {
+pub fn download(day: Int, hour: Int, paces: [Int], minutes: Int = 21) -> List<u8> {
   var file = List<u8>()
   for index, pace in paces {
     start = midnight + (day * 24 + hour + index) * 3_600_000
-    for minutes in 0..21 { file.append(minute(start + minutes * 60_000, pace)) }
+    for past in 0..minutes { file.append(minute(start + past * 60_000, pace)) }
   }
 
   file
