@@ -7,11 +7,12 @@ import cores
 import io
 import system
 import zone { Zone }
-import ./activity { Download }
+import ./activity { Download, Hour }
 import ./baseline { Days }
 import ./heat { Percent, Policy }
 import ./history { History }
 import ./report { Entry }
+import ./stillness { is_in_still_stretch }
 
 // A history is only ever replaced whole, by save_download.
 claim never uses files except [io.read, io.make_folders, io.update, zone.local, system.time_zone]
@@ -108,6 +109,18 @@ fn assess_cow(file: cli.File, folder: Path, policy: Policy, local: Zone) -> Outc
     rules == policy
       and (last save_download(_, _, _) returned saved and identical(judged, saved))
       and (last activity.measure(_) returned measured and hours == measured.hours.keys())
+  }
+
+  // A still stretch is never saved, and a cow that has one is never cleared.
+  claim before save_download(_, _, added) {
+    last activity.measure(_) returned measured and every hour: Hour {
+      not (added.hours.has(hour) and is_in_still_stretch(measured.hours, hour))
+    }
+  }
+
+  claim if result.entry.is_cleared() {
+    last activity.measure(_) returned measured
+      and every hour: Hour { not is_in_still_stretch(measured.hours, hour) }
   }
 
   cow = cow_of(file.text())

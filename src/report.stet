@@ -15,6 +15,8 @@ table Section  | title: Str {
 // What the report says of one cow.
 pub type Entry { cow: Text, section: Section, details: List<Text> }
 
+pub spec fn Entry.is_cleared(self) -> Bool { @section is :no_sign }
+
 pub fn Entry.of_verdict(history: History, verdict: Verdict, policy: Policy, local: Zone) -> Entry {
   proved require verdict.can_be_shown(history, policy)
 
