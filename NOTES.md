@@ -1,7 +1,7 @@
 # Notes
 
 ## Open questions
-- **Should "No sign of heat" say more?** It's also given for a dead sensor, an old file, a heat that has just begun, and a day with only three hours recorded. REVIEWS.md has these cases, and others to decide.
+- **Should "No sign of heat" say more?** It's also given for an old file, a heat that has just begun, and a day with only three hours recorded. REVIEWS.md has these cases, and others to decide.
 - **What is the collar's exact record?** The spec gives no layout or units. We take 14 bytes, little-endian, with no header: a 64-bit count of milliseconds since 1970 UTC, then x, y and z in g. Check that against a real download.
 - **How does a wrong length show, when records have no length field?** At the end of a file, bytes are left over. In the middle, the records after it are out of line, so reading ends at the first impossible timestamp, and the message also gives the offset of the record before it, which is the likely culprit.
 - **Are the numbers right for this herd?** The spec gives none. The step thresholds, the filter's time constant and the rule for heat are judgment, and have only met made-up data.
@@ -17,6 +17,7 @@
 4. A cow whose activity stays raised is flagged with those hours, even across midnight or across two downloads. No other cow is flagged.
 5. A record of the wrong length ends that file's reading, and I'm told its byte offset. The rest of the herd is still assessed.
 6. Reading a download twice never counts it twice, and a failed run never loses a cow's history.
+7. A cow with a still stretch is never cleared, and the stretch is never saved.
 
 ## Other rules
 - The motion signal is the upward part of the acceleration that's left without gravity. The filter's time constant is 2 s, and the thresholds are 0.05 g and 0.15 g. They aren't options, since counts made with different ones can't be compared.
@@ -24,6 +25,7 @@
 - A timestamp is impossible if it's over 366 days from the one before, or in the year 9999 or later. The records before a damaged one are still used.
 - A record with a reading that's infinite or not a number is skipped and reported, and reading goes on.
 - An hour with no recorded time isn't part of a download, and isn't saved.
+- A still stretch's hours aren't part of the download either, and what was already saved for them stays. Each stretch has a line in her entry, earliest first, after her verdict's and before "part of her file couldn't be used", which it doesn't cause. The lines replace "No sign of heat" or "too few hours were recorded", under "Not assessed". They're given even if her history can't be updated.
 - An hour counts if at least 20 minutes of it were recorded, and its steps are scaled up to a full hour. An hour that doesn't count ends a run of raised hours.
 - Baseline days are counted for each hour: they're the days in the window on which that hour counts. Of an even number of days, the median is the higher of the middle two.
 - For the report's count of baseline days, each three hours in a row that count in the download get the highest of their counts, and the lowest of those is given. If there are no such three, it's the highest of any hour. A cow that isn't flagged is not yet assessable if that's under the minimum.

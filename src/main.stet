@@ -7,7 +7,7 @@ import cores
 import io
 import system
 import zone { Zone }
-import ./activity { Download, Hour }
+import ./activity { Download, Hour, Tally }
 import ./baseline { Days }
 import ./heat { Percent, Policy }
 import ./history { History }
@@ -59,8 +59,8 @@ fn repeated_cow(files: [cli.File]) -> Text? {
   none
 }
 
-// Adds the download to the cow's saved history, and returns the whole of it.
-fn save_download(folder: Path, cow: Str, download: Download) -> History {
+// Adds a download's hours to the cow's saved history, and returns the whole of it.
+fn save_download(folder: Path, cow: Str, hours: Map<Hour, Tally>) -> History {
   claim if succeeds { result.cow == cow }
 
   var updated = History.new(cow)
@@ -68,18 +68,19 @@ fn save_download(folder: Path, cow: Str, download: Download) -> History {
     // What's written is all that was saved, with the download added, and it's what she's judged on.
     claim if succeeds {
       history.load(cow, result) == updated
-        and history.is_merge(updated, history.load(cow, saved), download.hours)
+        and history.is_merge(updated, history.load(cow, saved), hours)
     }
 
     updated = history.load(cow, saved)
-    updated.add(download.hours)
+    updated.add(hours)
     updated.encode()
   })
 
   updated
 }
 
-fn problems_in(download: Download) -> List<Text> {
+// Describes the records that weren't used.
+fn unused_parts(download: Download) -> List<Text> {
   var problems = List<Text>()
   if download.damage is some(damage) { problems.push("{damage}") }
   if download.skipped_records > 0 {
@@ -92,7 +93,7 @@ fn problems_in(download: Download) -> List<Text> {
 
 // Trouble with one cow's files goes in her outcome, so that the rest of the herd is still assessed.
 fn assess_cow(file: cli.File, folder: Path, policy: Policy, local: Zone) -> Outcome {
-  // What's measured is her file, and that's what goes into her history.
+  // What's measured is her file, and all of that goes into her history but for its still stretches.
   claim before activity.measure(contents) {
     last io.read(path, _) returned bytes and path == file.path() and contents == bytes
   }
@@ -101,20 +102,23 @@ fn assess_cow(file: cli.File, folder: Path, policy: Policy, local: Zone) -> Outc
     into == folder
       and name == cow_of(file.text())
       and last activity.measure(_) returned measured
-      and identical(added, measured)
+      and every hour: Hour {
+        is_in_still_stretch(measured.hours, hour) or added.get(hour) == measured.hours.get(hour)
+      }
   }
 
-  // She's judged against that history, on this download's hours alone.
-  claim before heat.assess(judged, hours, rules) {
+  // She's judged against that history, on the hours that were added alone.
+  claim before heat.assess(judged, judged_hours, rules) {
     rules == policy
-      and (last save_download(_, _, _) returned saved and identical(judged, saved))
-      and (last activity.measure(_) returned measured and hours == measured.hours.keys())
+      and last save_download(_, _, added) returned saved
+      and identical(judged, saved)
+      and judged_hours == added.keys()
   }
 
   // A still stretch is never saved, and a cow that has one is never cleared.
   claim before save_download(_, _, added) {
     last activity.measure(_) returned measured and every hour: Hour {
-      not (added.hours.has(hour) and is_in_still_stretch(measured.hours, hour))
+      not (added.has(hour) and is_in_still_stretch(measured.hours, hour))
     }
   }
 
@@ -131,19 +135,26 @@ fn assess_cow(file: cli.File, folder: Path, policy: Policy, local: Zone) -> Outc
     }
   }
 
-  var problems = problems_in(download).map(problem => "{file.text()}: {problem}")
-  updated = save_download(folder, cow, download) catch e {
+  still = stillness.stretches_in(download.hours)
+  hours = stillness.without(download.hours, still)
+  unused = unused_parts(download)
+  var problems = (unused + still.map(stretch => report.no_steps_text(stretch, local))).map(
+    problem => "{file.text()}: {problem}"
+  )
+  updated = save_download(folder, cow, hours) catch e {
     problems.push(match e {
       history.BadHistory(bad) => "{folder.display()}/{cow}.history: {bad.message}"
       io.Error(error) => error.unquoted()
     })
 
-    return Outcome { entry: Entry.of_failure(cow, "her history can't be updated"), problems }
+    var entry = Entry.of_failure(cow, "her history can't be updated")
+    entry.add_still_stretches(still, local)
+    return Outcome { entry, problems }
   }
 
-  verdict = heat.assess(updated, download.hours.keys(), policy)
-  var entry = Entry.of_verdict(updated, verdict, policy, local)
-  if not problems.is_empty() { entry.add_note("part of her file couldn't be used") }
+  verdict = heat.assess(updated, hours.keys(), policy)
+  var entry = Entry.of_verdict(updated, verdict, still, policy, local)
+  if not unused.is_empty() { entry.add_note("part of her file couldn't be used") }
   Outcome { entry, problems }
 }
 

@@ -4,7 +4,7 @@ import server/scenarios {
   check_all_or_nothing, check_concurrent, CommandResult, read_file_bytes, run_command,
   start_command, write_file,
 }
-import ./activity { Tally, hour_ms }
+import ./activity { hour_ms }
 import ./collars { download, midnight, minute, record, standing, upright }
 import ./model { Cow, Rules, Walk }
 
@@ -459,6 +459,7 @@ test "two runs at once both reach the history" with scenarios {
 }
 
 // Five nights of downloads, which start around midnight and may overlap, be empty or come late.
+// Some have about six hours without a step, before or after the rest.
 test "the command agrees with a plain model of it" (seed: Int) with scenarios {
   var rng = random.new(seed)
   rules = Rules {
@@ -476,17 +477,29 @@ test "the command agrees with a plain model of it" (seed: Int) with scenarios {
       hours = List.filled_by([0, 1, 3, 4, 5, 5][rng.below(6)], index => first + index)
       for edit cow in herd {
         is_lively = night >= 2 and rng.below(2) == 0
-        walks = hours.map(hour => Walk {
+        var walks = hours.map(hour => Walk {
           hour,
           minutes: [19, 20, 20, 20, 20, 20, 21, 21][rng.below(8)],
           steps: rng.below(60) + if is_lively { 90 } else { 0 },
         })
 
+        if rng.below(4) == 0 {
+          still_from = if rng.below(2) == 0 { first - 7 } else { first + hours.size }
+          for hour in still_from..still_from + 5 + rng.below(3) {
+            walks.push(Walk { hour, minutes: [1, 1, 1, 20][rng.below(4)], steps: 0 })
+          }
+        }
+
         write_file("{cow.name}.bin", model.file_of(walks))
-        cow.walks.extend(walks)
+        cow.read(walks)
       }
 
-      expect run_command(command) == CommandResult { stdout: model.report_on(herd, hours, rules) }
+      stderr = herd[1].problems() + herd[0].problems()
+      expect run_command(command) == CommandResult {
+        exit_code: if stderr.is_empty() { 0 } else { 1 },
+        stdout: model.report_on(herd, rules),
+        stderr,
+      }
     }
   })
 }

@@ -21,8 +21,35 @@ pub fn file_of(walks: [Walk]) -> List<u8> {
 
 pub data Rules { window: Int, min_days: Int, rise: Int }
 
-// A cow, and every walk of hers that's been read, in order.
-pub data Cow { name: Text, walks: List<Walk> = [] }
+// A cow, and every walk of hers that's been saved, in order. `hours` and `still` are from her
+// latest download: the hours to assess, and those of each still stretch.
+pub data Cow {
+  name: Text,
+  walks: List<Walk> = [],
+  hours: List<Int> = [],
+  still: List<List<Int>> = [],
+}
+
+// Reads a download that has one walk in each of its hours.
+pub fn Cow.read(edit self, walks: [Walk]) {
+  @still =
+    runs(walks.filter(walk => walk.steps == 0).map(walk => walk.hour)).filter(run => run.size >= 6)
+  kept = walks.filter(walk => not @still.any(run => run.has(walk.hour)))
+  @walks.extend(kept)
+  @hours = kept.map(walk => walk.hour)
+}
+
+fn all_hours() -> List<Int> { List.filled_by(240, hour => hour) }
+
+// Groups hours into runs of those in a row, earliest first.
+fn runs(hours: [Int]) -> List<List<Int>> {
+  var found = List<List<Int>>()
+  for run in all_hours().split_where(hour => not hours.has(hour)) {
+    if not run.is_empty() { found.push(copy run) }
+  }
+
+  found
+}
 
 fn Cow.rate(self, hour: Int) -> Int? {
   walks = @walks.filter(walk => walk.hour == hour)
@@ -47,12 +74,12 @@ fn Cow.is_raised(self, hour: Int, rules: Rules) -> Bool {
   rate >= usual + 100 and 100 * rate >= (100 + rules.rise) * usual
 }
 
-fn Cow.baseline_days(self, hours: [Int], rules: Rules) -> Int? {
-  counted = hours.filter(hour => @rate(hour) is not none)
+fn Cow.baseline_days(self, rules: Rules) -> Int? {
+  counted = @hours.filter(hour => @rate(hour) is not none)
   var groups = counted
     .map(first => counted.filter(hour => first <= hour <= first + 2))
     .filter(group => group.size == 3)
-  if groups.is_empty() { groups.push(hours) }
+  if groups.is_empty() { groups.push(@hours) }
   groups.filter_map(group => group.map(hour => @baseline(hour, rules).size).max()).min()
 }
 
@@ -65,35 +92,46 @@ fn Cow.pace_text(self, hours: [Int], rules: Rules) -> Text {
 fn date(hour: Int) -> Text { "2027-01-{(7 + hour / 24).zero_pad(2)}" }
 fn clock(hour: Int) -> Text { "{(hour % 24).zero_pad(2)}:00" }
 
-// Her section's title, and her lines in it.
-fn Cow.entry(self, hours: [Int], rules: Rules) -> (Text, List<Text>) {
-  var spells = List<Text>()
-  for run in List.filled_by(240, hour => hour).split_where(hour => not @is_raised(hour, rules)) {
-    if run.size < 3 or not run.any(hour => hours.has(hour)) { continue }
-    (start, end) = (run[0], run[0] + run.size)
-    until = if date(end) == date(start) { clock(end) } else { "{date(end)} {clock(end)}" }
-    spells.push("{date(start)} {clock(start)} to {until}, {@pace_text(run, rules)}")
-  }
+fn times(run: [Int]) -> Text {
+  (start, end) = (run[0], run[0] + run.size)
+  until = if date(end) == date(start) { clock(end) } else { "{date(end)} {clock(end)}" }
+  "{date(start)} {clock(start)} to {until}"
+}
 
+// Her section's title, and her verdict's lines in it.
+fn Cow.verdict(self, rules: Rules) -> (Text, List<Text>) {
+  spells = runs(all_hours().filter(hour => @is_raised(hour, rules)))
+    .filter(run => run.size >= 3 and run.any(hour => @hours.has(hour)))
+    .map(run => "{times(run)}, {@pace_text(run, rules)}")
   if not spells.is_empty() { return ("Likely in heat", spells) }
-  if @baseline_days(hours, rules) is some(days) and days < rules.min_days {
+  if @baseline_days(rules) is some(days) and days < rules.min_days {
     return ("Not yet assessable", ["{days} of {rules.min_days} baseline days"])
   }
 
-  assessed = hours.filter(hour => @paces(hour, rules) is not none)
+  if not @still.is_empty() { return ("Not assessed", []) }
+  assessed = @hours.filter(hour => @paces(hour, rules) is not none)
   if assessed.size < 3 { return ("Not assessed", ["too few hours were recorded"]) }
   ("No sign of heat", ["{assessed.size} hours assessed, {@pace_text(assessed, rules)}"])
 }
 
-// The report on downloads of these hours, for cows that are in order and have one-letter names.
-pub fn report_on(herd: [Cow], hours: [Int], rules: Rules) -> Text {
+fn Cow.lines(self, rules: Rules) -> List<Text> {
+  @verdict(rules).1 + @still.map(run => "no steps {times(run)}, check her and her collar")
+}
+
+// What standard error says of her latest download.
+pub fn Cow.problems(self) -> Text {
+  @still.map(run => "collar: {@name}.bin: no steps {times(run)}\n").join("")
+}
+
+// The report on the latest downloads, for cows that are in order and have one-letter names.
+pub fn report_on(herd: [Cow], rules: Rules) -> Text {
   var report = ""
   for title in ["Likely in heat", "Not assessed", "Not yet assessable", "No sign of heat"] {
-    cows = herd.filter(cow => cow.entry(hours, rules).0 == title)
+    cows = herd.filter(cow => cow.verdict(rules).0 == title)
     if cows.is_empty() and title != "Likely in heat" { continue }
     report.add("{title}: {cows.size} {if cows.size == 1 { "cow" } else { "cows" }}\n")
     for cow in cows {
-      for index, line in cow.entry(hours, rules).1 {
+      for index, line in cow.lines(rules) {
         report.add("  {if index == 0 { cow.name } else { " " }}  {line}\n")
       }
     }

@@ -2,8 +2,9 @@
 import printf
 import zone { Zone }
 import ./activity { Hour, hour_ms }
-import ./heat { Policy, Spell, Verdict }
+import ./heat { Policy, Verdict }
 import ./history { History }
+import ./stillness { StillStretch }
 
 table Section  | title: Str {
   in_heat      | "Likely in heat"
@@ -17,19 +18,25 @@ pub type Entry { cow: Text, section: Section, details: List<Text> }
 
 pub spec fn Entry.is_cleared(self) -> Bool { @section is :no_sign }
 
-pub fn Entry.of_verdict(history: History, verdict: Verdict, policy: Policy, local: Zone) -> Entry {
+pub fn Entry.of_verdict(
+  history: History,
+  verdict: Verdict,
+  still: [StillStretch],
+  policy: Policy,
+  local: Zone,
+) -> Entry {
   proved require verdict.can_be_shown(history, policy)
 
   claim result.cow == history.cow
   claim (result.section is :in_heat) == (verdict is :in_heat(_))
   claim (result.section is :not_yet) == (verdict is :not_yet_assessable(_))
-  claim (result.section is :no_sign) == (verdict is :no_sign(_))
+  claim (result.section is :no_sign) == (verdict is :no_sign(_) and still.is_empty())
 
   cow = history.cow
-  match verdict {
+  var entry = match verdict {
     :in_heat(spells) => {
       details = spells.map(spell => {
-        "{times_of(spell, local)}, {pace_in(spell.hours(), history, policy)}"
+        "{times_of(spell.first, spell.last, local)}, {pace_in(spell.hours(), history, policy)}"
       })
 
       Entry { cow, section: :in_heat, details }
@@ -39,12 +46,20 @@ pub fn Entry.of_verdict(history: History, verdict: Verdict, policy: Policy, loca
       section: :not_yet,
       details: ["{days} of {policy.min_days} baseline days"],
     }
+    :too_little_recorded | :no_sign(_) if not still.is_empty() => Entry {
+      cow,
+      section: :not_assessed,
+      details: [],
+    }
     :too_little_recorded => Entry.of_failure(cow, "too few hours were recorded")
     :no_sign(hours) => {
       detail = "{hours.size} hours assessed, {pace_in(hours, history, policy)}"
       Entry { cow, section: :no_sign, details: [detail] }
     }
   }
+
+  entry.add_still_stretches(still, local)
+  entry
 }
 
 pub fn Entry.of_failure(cow: Str, reason: Str) -> Entry {
@@ -53,9 +68,19 @@ pub fn Entry.of_failure(cow: Str, reason: Str) -> Entry {
 
 pub fn Entry.add_note(edit self, note: Str) { @details.push(note) }
 
-fn times_of(spell: Spell, local: Zone) -> Text {
-  start = Moment.from_ms(spell.first * hour_ms)
-  end = Moment.from_ms((spell.last + 1) * hour_ms)
+pub fn Entry.add_still_stretches(edit self, still: [StillStretch], local: Zone) {
+  for stretch in still {
+    @add_note("{no_steps_text(stretch, local)}, check her and her collar")
+  }
+}
+
+pub fn no_steps_text(stretch: StillStretch, local: Zone) -> Text {
+  "no steps {times_of(stretch.first, stretch.last, local)}"
+}
+
+fn times_of(first: Hour, last: Hour, local: Zone) -> Text {
+  start = Moment.from_ms(first * hour_ms)
+  end = Moment.from_ms((last + 1) * hour_ms)
   is_one_day = local.to_local(start).date == local.to_local(end).date
   end_pattern = if is_one_day { "%H:%M" } else { "%Y-%m-%d %H:%M" }
   "{local.format("%Y-%m-%d %H:%M", start)} to {local.format(end_pattern, end)}"

@@ -1,5 +1,6 @@
 import ./activity { Tally }
 import ./collars { midnight }
+import ./heat { Spell }
 
 const policy = Policy { window: 10, min_days: 1, rise_percent: 100 }
 const today = midnight / hour_ms
@@ -14,7 +15,7 @@ fn entry(cow: Str, verdict: Verdict, steps: Int = 100) -> Entry {
     ]))
   }
 
-  Entry.of_verdict(history, verdict, policy, Zone.new_utc())
+  Entry.of_verdict(history, verdict, [], policy, Zone.new_utc())
 }
 
 fn first_hours(count: Int) -> List<Hour> { List.filled_by(count, hour => today + hour) }
@@ -49,8 +50,7 @@ test "cows in heat come first, with each spell and its pace" {
 
 test "hours are shown on the farm's clock" {
   adelaide = zone.parse_posix("ACST-9:30ACDT,M10.1.0,M4.1.0/3") else panic("it's a valid rule")
-  expect times_of(Spell { first: today + 12, last: today + 14 }, adelaide)
-    == "2027-01-07 22:30 to 2027-01-08 01:30"
+  expect times_of(today + 12, today + 14, adelaide) == "2027-01-07 22:30 to 2027-01-08 01:30"
 }
 
 test "a cow's name can't forge a line of the report" {
