@@ -435,6 +435,71 @@ test "a still stretch is reported even if her history can't be updated" with sce
   })
 }
 
+test "a heat that has just begun is worth watching, and comes after those in heat" with scenarios {
+  with_tool(() => {
+    command = "--history herd --min-days 1 a.bin b.bin c.bin"
+    for cow in ["a", "b", "c"] { write_file("{cow}.bin", download(0, 20, [3, 3, 3, 3])) }
+    expect run_command(command).exit_code == 0
+
+    write_file("a.bin", download(1, 20, [3]))
+    write_file("b.bin", download(1, 20, [15, 3, 14, 16]))
+    write_file("c.bin", download(1, 20, [3, 15, 15, 15]))
+    expect run_command(command) == CommandResult {
+      stdout: """
+        Likely in heat: 1 cow
+          c  2027-01-08 21:00 to 2027-01-09 00:00, 900 steps an hour against her usual 180
+        Worth watching: 1 cow
+          b  raised since 2027-01-08 22:00, 900 steps an hour against her usual 180
+        Not assessed: 1 cow
+          a  too few hours were recorded
+
+        """,
+    }
+  })
+}
+
+test "a rise is followed back into an earlier download, but not on into a later one"
+    with scenarios {
+  with_tool(() => {
+    write_history([-1], 180)
+    write_file("first/a.bin", download(0, 0, [10]))
+    write_file("second/a.bin", download(0, 1, [20]))
+    for (folder, pace) in [("first", 600), ("second", 900), ("first", 600)] {
+      expect run_command("TZ=EST5 --history herd --min-days 1 {folder}/a.bin") == CommandResult {
+        stdout: """
+          Likely in heat: 0 cows
+          Worth watching: 1 cow
+            a  raised since 2027-01-06 19:00, {pace} steps an hour against her usual 180
+
+          """,
+      }
+    }
+  })
+}
+
+test "a rise is worth watching though a few minutes or a still stretch follow it" with scenarios {
+  (rest, line) = each(
+    (download(0, 3, [3], minutes: 19), ""),
+    (
+      download(0, 3, [0, 0, 0, 0, 0, 0]),
+      "     no steps 2027-01-07 03:00 to 09:00, check her and her collar\n",
+    ),
+  )
+
+  with_tool(() => {
+    write_history([-1], 180)
+    write_file("a.bin", download(0, 0, [3, 3, 15]) + rest)
+    result = run_command("--history herd --min-days 1 a.bin")
+    expect result.exit_code == if line.is_empty() { 0 } else { 1 }
+    expect result.stdout == """
+      Likely in heat: 0 cows
+      Worth watching: 1 cow
+        a  raised since 2027-01-07 02:00, 900 steps an hour against her usual 180
+      {line}
+      """
+  })
+}
+
 // Leaves a cow with a history, and two more downloads that aren't in it yet.
 fn prepare_downloads() {
   for day, folder in ["mon", "tue", "wed"] {
