@@ -168,6 +168,13 @@ fn baseline_days(history: History, hours: [Hour], window: Days) -> Size? {
     else hours.map(hour => earlier_rates(history, hour, window).size).max()
 }
 
+// Whether this is the latest of the download's hours that count.
+spec fn is_last_that_counts(history: History, hours: [Hour], last: Hour) -> Bool {
+  hours.has(last)
+    and rate_at(history, last) is not none
+    and every hour in hours { hour <= last or rate_at(history, hour) is none }
+}
+
 // Judges the hours of a download, which has to be in the history already.
 pub fn assess(history: History, hours: [Hour], policy: Policy) -> Verdict {
   // With too few baseline days in every hour she's not yet assessable, whatever she did.
@@ -208,6 +215,13 @@ pub fn assess(history: History, hours: [Hour], policy: Policy) -> Verdict {
   claim every hour in hours {
     if is_in_three_raised_hours(history, hour, policy) {
       result is :in_heat(spells) and any spell in spells { spell.first <= hour <= spell.last }
+    }
+  }
+
+  // A cow that was busy when the download ended is never cleared, or passed over for few hours.
+  claim every last in hours {
+    if is_last_that_counts(history, hours, last) and is_raised(history, last, policy) {
+      result is not :no_sign(_) | :too_little_recorded
     }
   }
 
