@@ -1,7 +1,7 @@
 # Notes
 
 ## Open questions
-- **Should "No sign of heat" say more?** It's also given for an old file, a heat that has just begun, and a day with only three hours recorded. REVIEWS.md has these cases, and others to decide.
+- **Should "No sign of heat" say more?** It's also given for an old file, and a day with only three hours recorded. REVIEWS.md has these cases, and others to decide.
 - **What is the collar's exact record?** The spec gives no layout or units. We take 14 bytes, little-endian, with no header: a 64-bit count of milliseconds since 1970 UTC, then x, y and z in g. Check that against a real download.
 - **How does a wrong length show, when records have no length field?** At the end of a file, bytes are left over. In the middle, the records after it are out of line, so reading ends at the first impossible timestamp, and the message also gives the offset of the record before it, which is the likely culprit.
 - **Are the numbers right for this herd?** The spec gives none. The step thresholds, the filter's time constant and the rule for heat are judgment, and have only met made-up data.
@@ -18,6 +18,7 @@
 5. A record of the wrong length ends that file's reading, and I'm told its byte offset. The rest of the herd is still assessed.
 6. Reading a download twice never counts it twice, and a failed run never loses a cow's history.
 7. A cow with a still stretch is never cleared, and the stretch is never saved.
+8. A cow whose download's last hour that counts is raised is never under "No sign of heat".
 
 ## Other rules
 - The motion signal is the upward part of the acceleration that's left without gravity. The filter's time constant is 2 s, and the thresholds are 0.05 g and 0.15 g. They aren't options, since counts made with different ones can't be compared.
@@ -30,8 +31,9 @@
 - Baseline days are counted for each hour: they're the days in the window on which that hour counts. Of an even number of days, the median is the higher of the middle two.
 - For the report's count of baseline days, each three hours in a row that count in the download get the highest of their counts, and the lowest of those is given. If there are no such three, it's the highest of any hour. A cow that isn't flagged is not yet assessable if that's under the minimum.
 - Hours are UTC hours, so after the clocks change, a cow's routine is an hour out from her baseline for a few days.
-- A download may start at any time and be of any length. All of its hours are assessed, whatever today's date is. A run of raised hours that has only just begun is flagged by the next download.
-- If a download has no recorded time, or if the cow has a baseline but isn't flagged and fewer than three hours can be assessed, she's listed as "Not assessed". A cow with no file isn't listed.
+- A download may start at any time and be of any length. All of its hours are assessed, whatever today's date is.
+- "Worth watching" follows "Likely in heat", and is left out when empty. She's listed there even if she has a still stretch or few hours. Her line covers the raised hours in a row that end with the download's last hour that counts, including any from an earlier download. That hour is the latest by the clock, and isn't one in a still stretch.
+- If a download has no recorded time, or if the cow has a baseline but is neither flagged nor worth watching and fewer than three hours can be assessed, she's listed as "Not assessed". A cow with no file isn't listed.
 - Where two downloads share an hour, the one that recorded more of it is kept, or on a tie the one that was read last.
 - Two files for one cow in the same run are refused. Names are matched exactly, after dropping the folder and the last extension.
 - A history is FOLDER/COW.history, and is never trimmed. One that's damaged or is another cow's is reported and left alone. Removing it starts her baseline again.

@@ -20,8 +20,13 @@ pub fn Spell.hours(self) -> List<Hour> {
   List.filled_by(@last - @first + 1, index => @first + index)
 }
 
+spec fn Spell.can_be_shown(self, history: History, policy: Policy) -> Bool {
+  @first <= @last and every hour in @first..=@last { can_be_assessed(history, hour, policy) }
+}
+
 pub type Verdict =
   | in_heat(List<Spell>)
+  | worth_watching(Spell)
   | not_yet_assessable(baseline_days: Size)
   | too_little_recorded
   | no_sign(assessed: List<Hour>)
@@ -29,10 +34,8 @@ pub type Verdict =
 // Whether each part of the verdict has some hours, all with a pace and a baseline to show.
 pub spec fn Verdict.can_be_shown(self, history: History, policy: Policy) -> Bool {
   match self {
-    :in_heat(spells) => every spell in spells {
-      spell.first <= spell.last
-        and every hour in spell.first..=spell.last { can_be_assessed(history, hour, policy) }
-    }
+    :in_heat(spells) => every spell in spells { spell.can_be_shown(history, policy) }
+    :worth_watching(spell) => spell.can_be_shown(history, policy)
     :no_sign(hours) => hours.size > 0
       and every hour in hours { can_be_assessed(history, hour, policy) }
     :not_yet_assessable(_) | :too_little_recorded => true
@@ -175,6 +178,30 @@ spec fn is_last_that_counts(history: History, hours: [Hour], last: Hour) -> Bool
     and every hour in hours { hour <= last or rate_at(history, hour) is none }
 }
 
+// Whether the spell is all of the raised hours in a row that end with the last hour that counts.
+spec fn is_closing_spell(history: History, hours: [Hour], spell: Spell, policy: Policy) -> Bool {
+  is_last_that_counts(history, hours, spell.last)
+    and spell.first <= spell.last
+    and (every hour in spell.first..=spell.last { is_raised(history, hour, policy) })
+    and not is_raised(history, spell.first - 1, policy)
+}
+
+// Returns the raised hours that the download ends with, which may reach back into an earlier one.
+fn closing_spell(history: History, hours: [Hour], policy: Policy) -> Spell? {
+  claim if result is some(spell) { is_closing_spell(history, hours, spell, policy) }
+  claim every last in hours {
+    if is_last_that_counts(history, hours, last) and is_raised(history, last, policy) {
+      result is not none
+    }
+  }
+
+  last = try hours.filter(hour => rate_at(history, hour) is not none).max()
+  if not is_raised(history, last, policy) { return none }
+  var first = last
+  while is_raised(history, first - 1, policy) { first -= 1 }
+  Spell { first, last }
+}
+
 // Judges the hours of a download, which has to be in the history already.
 pub fn assess(history: History, hours: [Hour], policy: Policy) -> Verdict {
   // With too few baseline days in every hour she's not yet assessable, whatever she did.
@@ -198,7 +225,7 @@ pub fn assess(history: History, hours: [Hour], policy: Policy) -> Verdict {
       match result {
         :in_heat(_) => true
         :not_yet_assessable(days) => not all_lack_days(history, first, policy.window, days)
-        :no_sign(_) | :too_little_recorded =>
+        :worth_watching(_) | :no_sign(_) | :too_little_recorded =>
           not all_lack_days(history, first, policy.window, policy.min_days)
       }
     }
@@ -225,6 +252,9 @@ pub fn assess(history: History, hours: [Hour], policy: Policy) -> Verdict {
     }
   }
 
+  // She's only worth watching for that, and is given the whole rise up to then.
+  claim if result is :worth_watching(spell) { is_closing_spell(history, hours, spell, policy) }
+
   // She's only cleared on three or more hours, and only passed over for want of them.
   spec assessable = hours.filter(hour => can_be_assessed(history, hour, policy))
   claim if result is :no_sign(cleared) { cleared == assessable and cleared.size >= 3 }
@@ -238,6 +268,7 @@ pub fn assess(history: History, hours: [Hour], policy: Policy) -> Verdict {
 
   days = baseline_days(history, hours, policy.window) else return :too_little_recorded
   if days < policy.min_days { return :not_yet_assessable(days) }
+  if closing_spell(history, hours, policy) is some(spell) { return :worth_watching(spell) }
 
   assessed = hours.filter(hour => compare(history, hour, policy) is not none)
   if assessed.size < least_spell_hours { :too_little_recorded } else { :no_sign(assessed) }

@@ -138,5 +138,27 @@ test "an hour with too little recording, or too few baseline days, splits a run"
   history.add(Map.of_pairs([
     (170, Tally { steps: 900, recorded_ms: if is_short { 60_000 } else { hour_ms } }),
   ]))
-  expect assess(history, day(7)[..5], policy) == :no_sign([168, 169, 171, 172])
+  expect assess(history, day(7)[..5], policy) == :worth_watching(Spell { first: 171, last: 172 })
+
+  history.record([173], 200)
+  expect assess(history, day(7)[..6], policy) == :no_sign([168, 169, 171, 172, 173])
+}
+
+test "the hour that's watched is the latest, even from unsorted hours" {
+  var history = steady_cow(7, 200)
+  history.record([168, 191], 900)
+  expect assess(history, day(7).reversed(), policy)
+    == :worth_watching(Spell { first: 191, last: 191 })
+  expect assess(history, day(7)[..23].reversed(), policy) is :no_sign(_)
+}
+
+test "a cow that's flagged or not yet assessable stays so, though her last hour is raised" {
+  var history = steady_cow(5, 200)
+  history.record(day(6)[3..], 200)
+  history.record(day(7), 200)
+  history.record([191], 900)
+  expect assess(history, day(7), policy) == :not_yet_assessable(6)
+
+  history.record([180, 181, 182], 900)
+  expect assess(history, day(7), policy) == :in_heat([Spell { first: 180, last: 182 }])
 }

@@ -108,6 +108,14 @@ fn Cow.verdict(self, rules: Rules) -> (Text, List<Text>) {
     return ("Not yet assessable", ["{days} of {rules.min_days} baseline days"])
   }
 
+  if @hours.filter(hour => @rate(hour) is not none).max() is some(last)
+      and @is_raised(last, rules) {
+    rise = runs(all_hours().filter(hour => hour <= last and @is_raised(hour, rules))).last()
+      else panic("it has the last hour")
+    since = "{date(rise[0])} {clock(rise[0])}"
+    return ("Worth watching", ["raised since {since}, {@pace_text(rise, rules)}"])
+  }
+
   if not @still.is_empty() { return ("Not assessed", []) }
   assessed = @hours.filter(hour => @paces(hour, rules) is not none)
   if assessed.size < 3 { return ("Not assessed", ["too few hours were recorded"]) }
@@ -126,7 +134,9 @@ pub fn Cow.problems(self) -> Text {
 // The report on the latest downloads, for cows that are in order and have one-letter names.
 pub fn report_on(herd: [Cow], rules: Rules) -> Text {
   var report = ""
-  for title in ["Likely in heat", "Not assessed", "Not yet assessable", "No sign of heat"] {
+  for title in [
+    "Likely in heat", "Worth watching", "Not assessed", "Not yet assessable", "No sign of heat",
+  ] {
     cows = herd.filter(cow => cow.verdict(rules).0 == title)
     if cows.is_empty() and title != "Likely in heat" { continue }
     report.add("{title}: {cows.size} {if cows.size == 1 { "cow" } else { "cows" }}\n")

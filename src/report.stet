@@ -6,8 +6,11 @@ import ./heat { Policy, Verdict }
 import ./history { History }
 import ./stillness { StillStretch }
 
+const date_and_time = "%Y-%m-%d %H:%M"
+
 table Section  | title: Str {
   in_heat      | "Likely in heat"
+  watch        | "Worth watching"
   not_assessed | "Not assessed"
   not_yet      | "Not yet assessable"
   no_sign      | "No sign of heat"
@@ -29,6 +32,7 @@ pub fn Entry.of_verdict(
 
   claim result.cow == history.cow
   claim (result.section is :in_heat) == (verdict is :in_heat(_))
+  claim (result.section is :watch) == (verdict is :worth_watching(_))
   claim (result.section is :not_yet) == (verdict is :not_yet_assessable(_))
   claim (result.section is :no_sign) == (verdict is :no_sign(_) and still.is_empty())
 
@@ -40,6 +44,11 @@ pub fn Entry.of_verdict(
       })
 
       Entry { cow, section: :in_heat, details }
+    }
+    :worth_watching(spell) => {
+      since = local.format(date_and_time, start_of(spell.first))
+      detail = "raised since {since}, {pace_in(spell.hours(), history, policy)}"
+      Entry { cow, section: :watch, details: [detail] }
     }
     :not_yet_assessable(days) => Entry {
       cow,
@@ -78,12 +87,14 @@ pub fn no_steps_text(stretch: StillStretch, local: Zone) -> Text {
   "no steps {times_of(stretch.first, stretch.last, local)}"
 }
 
+fn start_of(hour: Int) -> Moment { Moment.from_ms(hour * hour_ms) }
+
 fn times_of(first: Hour, last: Hour, local: Zone) -> Text {
-  start = Moment.from_ms(first * hour_ms)
-  end = Moment.from_ms((last + 1) * hour_ms)
+  start = start_of(first)
+  end = start_of(last + 1)
   is_one_day = local.to_local(start).date == local.to_local(end).date
-  end_pattern = if is_one_day { "%H:%M" } else { "%Y-%m-%d %H:%M" }
-  "{local.format("%Y-%m-%d %H:%M", start)} to {local.format(end_pattern, end)}"
+  end_pattern = if is_one_day { "%H:%M" } else { date_and_time }
+  "{local.format(date_and_time, start)} to {local.format(end_pattern, end)}"
 }
 
 // Averages over hours that were assessed.
