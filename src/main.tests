@@ -500,6 +500,30 @@ test "a rise is worth watching though a few minutes or a still stretch follow it
   })
 }
 
+test "an old file's line says when its last assessed hour ended" with scenarios {
+  (zone_name, end) = each(("UTC", "2027-01-07 03:00"), ("EST5", "2027-01-06 22:00"))
+  with_tool(() => {
+    command = "TZ={zone_name} --history herd --min-days 1"
+    write_history([-1], 180)
+
+    // Its fourth hour has no baseline, and its fifth is too short to count.
+    write_file("old/a.bin", download(0, 0, [3, 3, 3, 3]) + download(0, 4, [3], minutes: 5))
+    write_file("new/a.bin", download(1, 0, [3, 3, 3]))
+    for folder in ["old", "new"] {
+      expect run_command("{command} {folder}/a.bin").exit_code == 0
+    }
+
+    expect run_command("{command} old/a.bin") == CommandResult {
+      stdout: """
+        Likely in heat: 0 cows
+        No sign of heat: 1 cow
+          a  3 hours assessed up to {end}, 180 steps an hour against her usual 180
+
+        """,
+    }
+  })
+}
+
 // Leaves a cow with a history, and two more downloads that aren't in it yet.
 fn prepare_downloads() {
   for day, folder in ["mon", "tue", "wed"] {
