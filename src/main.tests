@@ -548,7 +548,7 @@ test "two runs at once both reach the history" with scenarios {
 }
 
 // Five nights of downloads, which start around midnight and may overlap, be empty or come late.
-// Some have about six hours without a step, before or after the rest.
+// Some have about six hours without a step, before or after the rest, and some run backward.
 test "the command agrees with a plain model of it" (seed: Int) with scenarios {
   var rng = random.new(seed)
   rules = Rules {
@@ -579,6 +579,7 @@ test "the command agrees with a plain model of it" (seed: Int) with scenarios {
           }
         }
 
+        if rng.below(4) == 0 { walks.reverse() }
         write_file("{cow.name}.bin", model.file_of(walks))
         cow.read(walks)
       }

@@ -119,7 +119,12 @@ fn Cow.verdict(self, rules: Rules) -> (Text, List<Text>) {
   if not @still.is_empty() { return ("Not assessed", []) }
   assessed = @hours.filter(hour => @paces(hour, rules) is not none)
   if assessed.size < 3 { return ("Not assessed", ["too few hours were recorded"]) }
-  ("No sign of heat", ["{assessed.size} hours assessed, {@pace_text(assessed, rules)}"])
+  end = assessed.sorted()[assessed.size - 1] + 1
+  until = "{date(end)} {clock(end)}"
+  (
+    "No sign of heat",
+    ["{assessed.size} hours assessed up to {until}, {@pace_text(assessed, rules)}"],
+  )
 }
 
 fn Cow.lines(self, rules: Rules) -> List<Text> {
