@@ -1,7 +1,6 @@
 # Notes
 
 ## Open questions
-- **Should "No sign of heat" say more?** It's also given for an old file, and a day with only three hours recorded. REVIEWS.md has these cases, and others to decide.
 - **What is the collar's exact record?** The spec gives no layout or units. We take 14 bytes, little-endian, with no header: a 64-bit count of milliseconds since 1970 UTC, then x, y and z in g. Check that against a real download.
 - **How does a wrong length show, when records have no length field?** At the end of a file, bytes are left over. In the middle, the records after it are out of line, so reading ends at the first impossible timestamp, and the message also gives the offset of the record before it, which is the likely culprit.
 - **Are the numbers right for this herd?** The spec gives none. The step thresholds, the filter's time constant and the rule for heat are judgment, and have only met made-up data.
@@ -33,6 +32,7 @@
 - Hours are UTC hours, so after the clocks change, a cow's routine is an hour out from her baseline for a few days.
 - A download may start at any time and be of any length. All of its hours are assessed, whatever today's date is.
 - "Worth watching" follows "Likely in heat", and is left out when empty. She's listed there even if she has a still stretch or few hours. Her line covers the raised hours in a row that end with the download's last hour that counts, including any from an earlier download. That hour is the latest by the clock, and isn't one in a still stretch.
+- A line under "No sign of heat" says when the latest assessed hour ended. Three assessed hours are enough to clear her.
 - If a download has no recorded time, or if the cow has a baseline but is neither flagged nor worth watching and fewer than three hours can be assessed, she's listed as "Not assessed". A cow with no file isn't listed.
 - Where two downloads share an hour, the one that recorded more of it is kept, or on a tie the one that was read last.
 - Two files for one cow in the same run are refused. Names are matched exactly, after dropping the folder and the last extension.

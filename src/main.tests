@@ -29,7 +29,7 @@ test "each cow is compared with her own earlier days" with scenarios {
       Not yet assessable: 1 cow
         new     0 of 1 baseline days
       No sign of heat: 1 cow
-        lively  3 hours assessed, 900 steps an hour against her usual 900
+        lively  3 hours assessed up to 2027-01-07 05:00, 900 steps an hour against her usual 900
 
       """
     expect run_command(command) == CommandResult { stdout }
@@ -231,7 +231,7 @@ test "a heat that's over isn't flagged again by later downloads" with scenarios 
       stdout: """
         Likely in heat: 0 cows
         No sign of heat: 1 cow
-          a  3 hours assessed, 180 steps an hour against her usual 180
+          a  3 hours assessed up to 2027-01-10 05:00, 180 steps an hour against her usual 180
 
         """,
     }

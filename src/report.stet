@@ -62,7 +62,9 @@ pub fn Entry.of_verdict(
     }
     :too_little_recorded => Entry.of_failure(cow, "too few hours were recorded")
     :no_sign(hours) => {
-      detail = "{hours.size} hours assessed, {pace_in(hours, history, policy)}"
+      last = hours.max() else panic("she's only cleared on some hours")
+      until = local.format(date_and_time, start_of(last + 1))
+      detail = "{hours.size} hours assessed up to {until}, {pace_in(hours, history, policy)}"
       Entry { cow, section: :no_sign, details: [detail] }
     }
   }

@@ -42,8 +42,8 @@ test "cows in heat come first, with each spell and its pace" {
     Not yet assessable: 1 cow
       7      0 of 1 baseline days
     No sign of heat: 2 cows
-      0412   9 hours assessed, 4 steps an hour against her usual 104
-      Zoë    24 hours assessed, 111 steps an hour against her usual 111
+      0412   9 hours assessed up to 2027-01-07 09:00, 4 steps an hour against her usual 104
+      Zoë    24 hours assessed up to 2027-01-08 00:00, 111 steps an hour against her usual 111
 
     """
 }
