@@ -524,6 +524,49 @@ test "an old file's line says when its last assessed hour ended" with scenarios 
   })
 }
 
+test "short hours that a file has twice don't count, and can't flag her" with scenarios {
+  with_tool(() => {
+    write_history([-1], 180)
+    once = download(0, 0, [15, 15, 15], minutes: 11)
+    write_file("a.bin", once + once)
+    expect run_command("--history herd --min-days 1 a.bin") == CommandResult {
+      exit_code: 1,
+      stdout: """
+        Likely in heat: 0 cows
+        Not assessed: 1 cow
+          a  too few hours were recorded
+             part of her file couldn't be used
+
+        """,
+      stderr: "collar: a.bin: skipped 7920 records with a repeated or earlier time\n",
+    }
+  })
+}
+
+test "a clock that sticks after two busy hours doesn't make a third" with scenarios {
+  var file = download(0, 0, [15, 15, 3])
+  last_time = midnight + 2 * hour_ms + 21 * 60_000 - 250
+  for _ in 0..300 {
+    file.append(record(last_time, upright * 1.5) + record(last_time, upright))
+  }
+
+  with_tool(() => {
+    write_history([-1], 180)
+    write_file("a.bin", file)
+    expect run_command("--history herd --min-days 1 a.bin") == CommandResult {
+      exit_code: 1,
+      stdout: """
+        Likely in heat: 0 cows
+        No sign of heat: 1 cow
+          a  3 hours assessed up to 2027-01-07 03:00, 660 steps an hour against her usual 180
+             part of her file couldn't be used
+
+        """,
+      stderr: "collar: a.bin: skipped 600 records with a repeated or earlier time\n",
+    }
+  })
+}
+
 // Leaves a cow with a history, and two more downloads that aren't in it yet.
 fn prepare_downloads() {
   for day, folder in ["mon", "tue", "wed"] {
