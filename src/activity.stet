@@ -1,7 +1,7 @@
 // Turns one cow's file into her steps in each hour.
 import ./counting { gravity_after, recorded_in, signal, steps_in, usable }
 import ./gravity { GravityFilter }
-import ./records { Damage, Milliseconds, Record }
+import ./records { Damage, Milliseconds, Record, decoded }
 import ./steps { StepDetector }
 
 pub const hour_ms = 3_600_000
@@ -105,4 +105,22 @@ pub fn measure(file: [u8]) -> Download {
   // A blank file or a stuck clock repeats one timestamp, which records no time.
   hours.retain((_, tally) => tally.recorded_ms > 0)
   Download { hours, skipped_records, damage }
+}
+
+// Whether the first `count` records of `file` are those of `longer`, but for the one at `at`, which
+// it has already given.
+spec fn adds_a_repeat(longer: [u8], file: [u8], at: Size, count: Int) -> Bool {
+  at <= count
+    and (every index in 0..at { identical(decoded(longer, index), decoded(file, index)) })
+    and (any index in 0..at { identical(decoded(longer, at), decoded(file, index)) })
+    and every index in at..count { identical(decoded(longer, index + 1), decoded(file, index)) }
+}
+
+// Giving any record again, anywhere after it, changes no hour's steps or recorded time, so long as
+// the file is still read as far.
+pub proof fn a_repeat_changes_nothing(longer: [u8], file: [u8], at: Size, hour: Hour) {
+  require adds_a_repeat(longer, file, at, records.readable_count(file))
+  require records.readable_count(longer) == records.readable_count(file) + 1
+
+  claim measure(longer).hours.get(hour) == measure(file).hours.get(hour)
 }

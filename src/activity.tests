@@ -104,3 +104,30 @@ test "any readings at any intervals can be measured" (samples: List<(i16, u16, u
   expect download.damage is none
   expect 2 * download.hours.values().sum(tally => tally.steps) <= samples.size
 }
+
+// A few seconds on each side of an hour's end, so that times often tie, go back or change hour.
+type Tick = Int where -12 <= it <= 12
+type Reading = rest | jolt | not_a_number
+
+test "repeating any of a file's records changes no tally" (
+  samples: List<(Tick, Reading)>,
+  repeats: List<(u8, u8)>,
+) {
+  var pieces = samples.map(((tick, reading)) => {
+    strength = match reading {
+      :rest => 1.0
+      :jolt => 1.5
+      :not_a_number => F64.nan()
+    }
+
+    record(midnight + tick * 250, upright * strength)
+  })
+
+  if pieces.is_empty() { return }
+  hours = measure(pieces.join([])).hours
+  for (which, later) in repeats {
+    original = Int(which) % pieces.size
+    pieces.insert(original + 1 + Int(later) % (pieces.size - original), pieces[original])
+    expect measure(pieces.join([])).hours == hours
+  }
+}
