@@ -1,12 +1,12 @@
 # Notes
 
 ## Open questions
+- **Should a repeat from over 366 days back end the reading?** It does, since such a jump in time is how a wrong length shows, and rule 5 comes before rule 9. So in a file that covers more than 366 days, a repeat can cost her the records after it. That's reported as damage.
 - **What is the collar's exact record?** The spec gives no layout or units. We take 14 bytes, little-endian, with no header: a 64-bit count of milliseconds since 1970 UTC, then x, y and z in g. Check that against a real download.
 - **How does a wrong length show, when records have no length field?** At the end of a file, bytes are left over. In the middle, the records after it are out of line, so reading ends at the first impossible timestamp, and the message also gives the offset of the record before it, which is the likely culprit.
 - **Are the numbers right for this herd?** The spec gives none. The step thresholds, the filter's time constant and the rule for heat are judgment, and have only met made-up data.
 - **How far must activity exceed the baseline?** Half of all ordinary hours exceed it a little, so we ask for a margin, kept up for three hours in a row.
 - **What if only part of her day has enough baseline days?** The spec counts days for the cow, and we count them for each hour. The hours that have enough can flag her. Otherwise, three in a row that don't make her not yet assessable, since a whole heat could be in them. One or two are just left out.
-- **Can a working collar give two records the same time?** We allow it, in case its clock is coarse: their steps count, and they add no recorded time. So a clock that sticks for hours puts all of their steps in one, which can hide a heat or complete a false one.
 - **Is a file with no recorded time a fault?** An empty file, one of zeros and one whose clock never moves are all read in full, so the exit code is 0, and only the report shows that she's "Not assessed".
 
 ## Rules that must always hold
@@ -18,12 +18,14 @@
 6. Reading a download twice never counts it twice, and a failed run never loses a cow's history.
 7. A cow with a still stretch is never cleared, and the stretch is never saved.
 8. A cow whose download's last hour that counts is raised is never under "No sign of heat".
+9. Repeating records that a file has already given never changes her steps or recorded time.
 
 ## Other rules
 - The motion signal is the upward part of the acceleration that's left without gravity. The filter's time constant is 2 s, and the thresholds are 0.05 g and 0.15 g. They aren't options, since counts made with different ones can't be compared.
-- A gap of over a second, or a clock that goes back, is a break. It isn't recorded time, and the filter and the step detector start afresh after it.
+- A gap of over a second, or a clock that goes back to a time that isn't skipped, is a break. It isn't recorded time, and the filter and the step detector start afresh after it.
 - A timestamp is impossible if it's over 366 days from the one before, or in the year 9999 or later. The records before a damaged one are still used.
 - A record with a reading that's infinite or not a number is skipped and reported, and reading goes on.
+- So is a record if one that's already been used from that file is in the same UTC hour, and has the same time or a later one. Standard error counts the two kinds apart, and a record of both kinds counts as the first. A skipped record makes no break.
 - An hour with no recorded time isn't part of a download, and isn't saved.
 - A still stretch's hours aren't part of the download either, and what was already saved for them stays. Each stretch has a line in her entry, earliest first, after her verdict's and before "part of her file couldn't be used", which it doesn't cause. The lines replace "No sign of heat" or "too few hours were recorded", under "Not assessed". They're given even if her history can't be updated.
 - An hour counts if at least 20 minutes of it were recorded, and its steps are scaled up to a full hour. An hour that doesn't count ends a run of raised hours.

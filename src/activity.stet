@@ -1,7 +1,11 @@
 // Turns one cow's file into her steps in each hour.
-import ./counting { gravity_after, recorded_in, signal, steps_in, usable }
+import ./counting {
+  adds_a_repeat, gravity_after, has_reached, not_finite_count, recorded_in, signal, steps_in,
+  usable,
+}
 import ./gravity { GravityFilter }
-import ./records { Damage, Milliseconds, Record, decoded }
+import ./records { Damage, Milliseconds, Record }
+import ./repeats { UsedTimes }
 import ./steps { StepDetector }
 
 pub const hour_ms = 3_600_000
@@ -19,7 +23,8 @@ pub data Tally { steps: Steps = 0, recorded_ms: Size = 0 }
 
 pub data Download {
   hours: Map<Hour, Tally>,
-  skipped_records: Size,  // Those with a reading that's infinite or not a number.
+  not_finite_records: Size,  // Those skipped for a reading that's infinite or not a number.
+  repeated_records: Size,    // Those skipped for a time that their hour had already reached.
   damage: Damage?,
 }
 
@@ -77,43 +82,49 @@ pub fn measure(file: [u8]) -> Download {
   }
 
   // Whatever wasn't used is reported.
-  claim result.skipped_records == readable - all_usable.size
+  claim result.not_finite_records == not_finite_count(file, readable)
+  claim result.not_finite_records + result.repeated_records == readable - all_usable.size
   claim result.damage == records.survey(file).1
 
   (count, damage) = records.survey(file)
-  var hours = Map<Hour, Tally>(), skipped_records = 0
+  var hours = Map<Hour, Tally>(), not_finite_records = 0, repeated_records = 0
+  var used = UsedTimes.new()
   var current: Stretch? = none
   for index in 0..count {
-    invariant skipped_records == index - usable(file, index).size
+    invariant not_finite_records == not_finite_count(file, index)
+    invariant not_finite_records + repeated_records == index - usable(file, index).size
+    invariant every time: Milliseconds {
+      used.has_reached(time) == has_reached(usable(file, index), time)
+    }
+
     invariant match current {
       some(stretch) => stretch.follows(usable(file, index))
       none => usable(file, index).size == 0
     }
 
     invariant every hour: Hour { is_tally_of(hours.get(hour), usable(file, index), hour) }
+    invariant every _, tally in hours { tally.recorded_ms > 0 }
 
     record = records.record_at(file, index)
     if not record.acceleration.is_finite() {
-      skipped_records += 1  // It would spoil the gravity estimate for good.
-    } else if edit current is some(stretch) and stretch.is_continued_by(record) {
+      not_finite_records += 1  // It would spoil the gravity estimate for good.
+      continue
+    }
+
+    if used.has_reached(record.time) {
+      repeated_records += 1
+      continue
+    }
+
+    used.add(record.time)
+    if edit current is some(stretch) and stretch.is_continued_by(record) {
       stretch.advance(record, edit hours.get_or_insert(record.time / hour_ms, Tally {}))
     } else {
       current = Stretch.new(record)
     }
   }
 
-  // A blank file or a stuck clock repeats one timestamp, which records no time.
-  hours.retain((_, tally) => tally.recorded_ms > 0)
-  Download { hours, skipped_records, damage }
-}
-
-// Whether the first `count` records of `file` are those of `longer`, but for the one at `at`, which
-// it has already given.
-spec fn adds_a_repeat(longer: [u8], file: [u8], at: Size, count: Int) -> Bool {
-  at <= count
-    and (every index in 0..at { identical(decoded(longer, index), decoded(file, index)) })
-    and (any index in 0..at { identical(decoded(longer, at), decoded(file, index)) })
-    and every index in at..count { identical(decoded(longer, index + 1), decoded(file, index)) }
+  Download { hours, not_finite_records, repeated_records, damage }
 }
 
 // Giving any record again, anywhere after it, changes no hour's steps or recorded time, so long as
@@ -122,5 +133,9 @@ pub proof fn a_repeat_changes_nothing(longer: [u8], file: [u8], at: Size, hour: 
   require adds_a_repeat(longer, file, at, records.readable_count(file))
   require records.readable_count(longer) == records.readable_count(file) + 1
 
-  claim measure(longer).hours.get(hour) == measure(file).hours.get(hour)
+  claim if measure(longer) returns repeated and measure(file) returns plain {
+    repeated.hours.get(hour) == plain.hours.get(hour)
+  }
+
+  counting.a_repeat_is_not_used(longer, file, at, records.readable_count(file))
 }

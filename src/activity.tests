@@ -9,7 +9,17 @@ fn tally_of(file: [u8]) -> Tally {
   measure(file).hours.get(first_hour) else panic("nothing was recorded")
 }
 
-expect measure([]) == Download { hours: Map(), skipped_records: 0, damage: none }
+fn total_of(file: [u8]) -> Tally {
+  tallies = measure(file).hours.values()
+  Tally {
+    steps: tallies.sum(tally => tally.steps),
+    recorded_ms: tallies.sum(tally => tally.recorded_ms),
+  }
+}
+
+expect measure([])
+  == Download { hours: Map(), not_finite_records: 0, repeated_records: 0, damage: none }
+
 expect tally_of(standing(101)) == Tally { steps: 0, recorded_ms: 10_000 }
 
 test "a noisy walk gives one step for each bounce, at any rate and however the collar hangs" {
@@ -45,12 +55,12 @@ test "steps go to the hour that they're taken in" {
 }
 
 test "a break isn't recorded time, whichever way the clock jumps" {
-  resumed = each(midnight, midnight + 1_200_000)
+  resumed = each(midnight - 600_000, midnight + 1_200_000)
   file = minute(midnight + 600_000, 7) + minute(resumed, 9)
-  expect tally_of(file) == Tally { steps: 16, recorded_ms: 119_500 }
+  expect total_of(file) == Tally { steps: 16, recorded_ms: 119_500 }
 }
 
-test "a gap of a second is recorded time, and a longer one or a step back is a break" {
+test "a gap of a second is recorded time, and a longer one or a step back isn't" {
   (gap_ms, recorded_ms) = each((0, 100), (1000, 1100), (1001, 100), (-1, 100))
   expect tally_of(standing(2) + record(midnight + 100 + gap_ms, upright)).recorded_ms == recorded_ms
 }
@@ -63,14 +73,14 @@ fn readings(start: Int, strengths: [F64]) -> List<u8> {
 }
 
 test "a fall before a break doesn't make a step of a rise after it" {
-  (resumed, steps) = each((midnight + 1000, 1), (midnight + 5000, 0), (midnight, 0))
-  expect tally_of(standing(10) + readings(resumed, [1.0, 1.5])).steps == steps
+  (resumed, steps) = each((midnight + 1000, 1), (midnight + 5000, 0), (midnight - 200, 0))
+  expect total_of(standing(10) + readings(resumed, [1.0, 1.5])).steps == steps
 }
 
 test "gravity is estimated afresh after a break" {
   // Against the old estimate of 1 g, the last reading is no rise.
-  (resumed, steps) = each((midnight + 1000, 0), (midnight + 5000, 1), (midnight, 1))
-  expect tally_of(standing(10) + readings(resumed, [0.5, 0.5, 1.0])).steps == steps
+  (resumed, steps) = each((midnight + 1000, 0), (midnight + 5000, 1), (midnight - 300, 1))
+  expect total_of(standing(10) + readings(resumed, [0.5, 0.5, 1.0])).steps == steps
 }
 
 test "an hour with no recorded time is left out" {
@@ -82,8 +92,35 @@ test "an hour with no recorded time is left out" {
 test "a reading that isn't a number is skipped, and later steps still count" {
   bad = Vec3 { x: 0.0, y: each(F64.nan(), F64.infinity()), z: 1.0 }
   file = minute(midnight, 7) + record(midnight + 59_900, bad) + minute(midnight + 60_000, 9)
-  expect measure(file).skipped_records == 1
+  expect measure(file).not_finite_records == 1
   expect tally_of(file) == Tally { steps: 16, recorded_ms: 119_750 }
+}
+
+test "a time that its hour has already reached is skipped, and makes no break" {
+  time = midnight + each(0, 30_100, 59_750)
+  file = minute(midnight, 7) + record(time, upright * 1.5) + minute(midnight + 60_000, 9)
+  expect measure(file).repeated_records == 1
+  expect tally_of(file) == Tally { steps: 16, recorded_ms: 119_750 }
+}
+
+test "each hour goes on from its own latest time" {
+  download =
+    measure(minute(midnight, 7) + minute(midnight + hour_ms, 5) + minute(midnight + 30_000, 60))
+  expect download.repeated_records == 120
+  expect download.hours.get(first_hour) == Tally { steps: 37, recorded_ms: 89_500 }
+}
+
+test "a reading that isn't a number doesn't use up its time, and is only counted once" {
+  bad = record(midnight + 100, upright * F64.nan())
+  download = measure(standing(1) + bad + record(midnight + 100, upright) + bad)
+  expect download.not_finite_records == 2 and download.repeated_records == 0
+  expect download.hours.get(first_hour) == Tally { recorded_ms: 100 }
+}
+
+test "a repeat from over 366 days back is an impossible time, and ends the reading" {
+  var file = List<u8>()
+  for days in [0, 200, 400, 0, 401] { file.append(record(midnight + days * 86_400_000, upright)) }
+  expect measure(file).damage == Damage { offset: 42, fault: :impossible_time }
 }
 
 test "steps before a record of the wrong length count, and none after it" {

@@ -5,14 +5,31 @@ import ./records { Record, decoded }
 import ./steps { ends_in_step, has_fallen }
 import ./vec3 { Vec3 }
 
-// Of a file's first `count` records, those with finite readings.
+// Whether one of the records is in the same UTC hour as this time, and is at that time or later.
+pub spec fn has_reached(records: [Record], time: Int) -> Bool {
+  any record in records {
+    record.time / 3_600_000 == time / 3_600_000 and record.time >= time
+  }
+}
+
+// Of a file's first `count` records, how many have a reading that's infinite or not a number.
+pub spec fn not_finite_count(file: [u8], count: Int) -> Int {
+  decreases count
+
+  if count <= 0 { return 0 }
+  not_finite_count(file, count - 1)
+    + if decoded(file, count - 1).acceleration.is_finite() { 0 } else { 1 }
+}
+
+// Of a file's first `count` records, those with finite readings and a time that's new in its hour.
 pub spec fn usable(file: [u8], count: Int) -> [Record] {
   decreases count
 
   if count <= 0 { return [] }
   record = decoded(file, count - 1)
   earlier = usable(file, count - 1)
-  if record.acceleration.is_finite() { earlier + [record] } else { earlier }
+  is_used = record.acceleration.is_finite() and not has_reached(earlier, record.time)
+  if is_used { earlier + [record] } else { earlier }
 }
 
 // The time since the record before, or none if this is the first or comes after a break.
@@ -97,4 +114,45 @@ pub proof fn a_swing_adds_a_step(records: [Record], next: Record) {
 
   spec hour = next.time / 3_600_000
   claim steps_in(records + [next], hour) == steps_in(records, hour) + 1
+}
+
+// Whether the first `count` records of `file` are those of `longer`, but for the one at `at`, which
+// it has already given.
+pub spec fn adds_a_repeat(longer: [u8], file: [u8], at: Size, count: Int) -> Bool {
+  at <= count
+    and (every index in 0..at { identical(decoded(longer, index), decoded(file, index)) })
+    and (any index in 0..at { identical(decoded(longer, at), decoded(file, index)) })
+    and every index in at..count { identical(decoded(longer, index + 1), decoded(file, index)) }
+}
+
+pub proof fn a_repeat_is_not_used(longer: [u8], file: [u8], at: Size, count: Int) {
+  require adds_a_repeat(longer, file, at, count)
+  decreases count
+
+  claim identical(usable(longer, count + 1), usable(file, count))
+
+  if count > at {
+    a_repeat_is_not_used(longer, file, at, count - 1)
+  } else {
+    same_records_are_used(longer, file, at)
+    finite_records_are_reached(file, at)
+  }
+}
+
+proof fn same_records_are_used(a: [u8], b: [u8], count: Size) {
+  require every index in 0..count { identical(decoded(a, index), decoded(b, index)) }
+
+  claim identical(usable(a, count), usable(b, count))
+
+  if count > 0 { same_records_are_used(a, b, count - 1) }
+}
+
+proof fn finite_records_are_reached(file: [u8], count: Size) {
+  claim every index in 0..count {
+    if decoded(file, index).acceleration.is_finite() {
+      has_reached(usable(file, count), decoded(file, index).time)
+    }
+  }
+
+  if count > 0 { finite_records_are_reached(file, count - 1) }
 }

@@ -83,9 +83,13 @@ fn save_download(folder: Path, cow: Str, hours: Map<Hour, Tally>) -> History {
 fn unused_parts(download: Download) -> List<Text> {
   var problems = List<Text>()
   if download.damage is some(damage) { problems.push("{damage}") }
-  if download.skipped_records > 0 {
-    records = download.skipped_records.with_noun("record", "records")
-    problems.push("skipped {records} with a reading that isn't a finite number")
+  for (count, fault) in [
+    (download.not_finite_records, "a reading that isn't a finite number"),
+    (download.repeated_records, "a repeated or earlier time"),
+  ] {
+    if count > 0 {
+      problems.push("skipped {count.with_noun("record", "records")} with {fault}")
+    }
   }
 
   problems

@@ -136,10 +136,10 @@ test "cows whose names differ only in case have their own histories" with scenar
 
 test "a download with no recorded time isn't assessed, and adds no hour" with scenarios {
   has_baseline = each(false, true)
-  file = each(
-    List.filled(14_000, u8(0)),
-    concat(List.filled(1000, record(midnight, upright))),
-    record(midnight, upright) + record(midnight + 60_000, upright),
+  (file, has_repeats) = each(
+    (List.filled(14_000, u8(0)), true),
+    (concat(List.filled(1000, record(midnight, upright))), true),
+    (record(midnight, upright) + record(midnight + 60_000, upright), false),
   )
 
   with_tool(() => {
@@ -149,8 +149,15 @@ test "a download with no recorded time isn't assessed, and adds no hour" with sc
     saved = read_file_bytes("herd/a.history")
 
     write_file("a.bin", file)
+    note = if has_repeats { "     part of her file couldn't be used\n" } else { "" }
     expect run_command(command) == CommandResult {
-      stdout: "Likely in heat: 0 cows\nNot assessed: 1 cow\n  a  too few hours were recorded\n",
+      exit_code: if has_repeats { 1 } else { 0 },
+      stdout: "Likely in heat: 0 cows\nNot assessed: 1 cow\n  a  too few hours were recorded\n{note}",
+      stderr: if has_repeats {
+        "collar: a.bin: skipped 999 records with a repeated or earlier time\n"
+      } else {
+        ""
+      },
     }
 
     expect read_file_bytes("herd/a.history") == saved
@@ -538,7 +545,7 @@ test "short hours that a file has twice don't count, and can't flag her" with sc
              part of her file couldn't be used
 
         """,
-      stderr: "collar: a.bin: skipped 7920 records with a repeated or earlier time\n",
+      stderr: "collar: a.bin: skipped 7,920 records with a repeated or earlier time\n",
     }
   })
 }
