@@ -134,33 +134,56 @@ test "cows whose names differ only in case have their own histories" with scenar
   })
 }
 
-test "a download with no recorded time isn't assessed, and adds no hour" with scenarios {
+test "a download with no recorded time is a fault, isn't assessed, and adds no hour"
+    with scenarios {
   has_baseline = each(false, true)
   (file, has_repeats) = each(
     (List.filled(14_000, u8(0)), true),
     (concat(List.filled(1000, record(midnight, upright))), true),
     (record(midnight, upright) + record(midnight + 60_000, upright), false),
+    (List<u8>(), false),
   )
 
   with_tool(() => {
     command = "--history herd --min-days 1 a.bin"
     write_file("a.bin", if has_baseline { download(-1, 0, [3]) } else { [] })
-    expect run_command(command).exit_code == 0
+    expect run_command(command).exit_code == if has_baseline { 0 } else { 1 }
     saved = read_file_bytes("herd/a.history")
 
     write_file("a.bin", file)
     note = if has_repeats { "     part of her file couldn't be used\n" } else { "" }
+    skipped = if has_repeats {
+      "collar: a.bin: skipped 999 records with a repeated or earlier time\n"
+    } else {
+      ""
+    }
+
     expect run_command(command) == CommandResult {
-      exit_code: if has_repeats { 1 } else { 0 },
+      exit_code: 1,
       stdout: "Likely in heat: 0 cows\nNot assessed: 1 cow\n  a  too few hours were recorded\n{note}",
-      stderr: if has_repeats {
-        "collar: a.bin: skipped 999 records with a repeated or earlier time\n"
-      } else {
-        ""
-      },
+      stderr: "{skipped}collar: a.bin: the file has no recorded time\n",
     }
 
     expect read_file_bytes("herd/a.history") == saved
+  })
+}
+
+test "an empty file is named, and the rest of the herd is still assessed" with scenarios {
+  with_tool(() => {
+    write_file("0412.bin", "")
+    write_file("0555.bin", download(-6, 2, [1], minutes: 1))
+    expect run_command("--history herd 0412.bin 0555.bin") == CommandResult {
+      exit_code: 1,
+      stdout: """
+        Likely in heat: 0 cows
+        Not assessed: 1 cow
+          0412  too few hours were recorded
+        Not yet assessable: 1 cow
+          0555  0 of 7 baseline days
+
+        """,
+      stderr: "collar: 0412.bin: the file has no recorded time\n",
+    }
   })
 }
 
