@@ -131,6 +131,16 @@ fn assess_cow(file: cli.File, folder: Path, policy: Policy, local: Zone) -> Outc
       and every hour: Hour { not is_in_still_stretch(measured.hours, hour) }
   }
 
+  // A file only passes as sound if it recorded some time, and all of it was used and saved.
+  claim if result.problems.is_empty() {
+    save_download returned _
+      and last activity.measure(_) returned measured
+      and not measured.hours.is_empty()
+      and measured.damage is none
+      and measured.not_finite_records + measured.repeated_records == 0
+      and every hour: Hour { not is_in_still_stretch(measured.hours, hour) }
+  }
+
   cow = cow_of(file.text())
   download = activity.measure(io.read(file.path())) catch e {
     return Outcome {
