@@ -7,7 +7,6 @@
 - **Are the numbers right for this herd?** The spec gives none. The step thresholds, the filter's time constant and the rule for heat are judgment, and have only met made-up data.
 - **How far must activity exceed the baseline?** Half of all ordinary hours exceed it a little, so we ask for a margin, kept up for three hours in a row.
 - **What if only part of her day has enough baseline days?** The spec counts days for the cow, and we count them for each hour. The hours that have enough can flag her. Otherwise, three in a row that don't make her not yet assessable, since a whole heat could be in them. One or two are just left out.
-- **Is a file with no recorded time a fault?** An empty file, one of zeros and one whose clock never moves are all read in full, so the exit code is 0, and only the report shows that she's "Not assessed".
 
 ## Rules that must always hold
 1. A step counts only when the motion rises above the high threshold after it last fell below the low one, so noise near one threshold never counts twice.
@@ -26,7 +25,7 @@
 - A timestamp is impossible if it's over 366 days from the one before, or in the year 9999 or later. The records before a damaged one are still used.
 - A record with a reading that's infinite or not a number is skipped and reported, and reading goes on.
 - So is a record if one that's already been used from that file is in the same UTC hour, and has the same time or a later one. Standard error counts the two kinds apart, and a record of both kinds counts as the first. A skipped record makes no break.
-- An hour with no recorded time isn't part of a download, and isn't saved.
+- An hour with no recorded time isn't part of a download, and isn't saved. A file with none at all is named on standard error, but that alone adds no line to her entry.
 - A still stretch's hours aren't part of the download either, and what was already saved for them stays. Each stretch has a line in her entry, earliest first, after her verdict's and before "part of her file couldn't be used", which it doesn't cause. The lines replace "No sign of heat" or "too few hours were recorded", under "Not assessed". They're given even if her history can't be updated.
 - An hour counts if at least 20 minutes of it were recorded, and its steps are scaled up to a full hour. An hour that doesn't count ends a run of raised hours.
 - Baseline days are counted for each hour: they're the days in the window on which that hour counts. Of an even number of days, the median is the higher of the middle two.

@@ -152,9 +152,9 @@ fn assess_cow(file: cli.File, folder: Path, policy: Policy, local: Zone) -> Outc
   still = stillness.stretches_in(download.hours)
   hours = stillness.without(download.hours, still)
   unused = unused_parts(download)
-  var problems = (unused + still.map(stretch => report.no_steps_text(stretch, local))).map(
-    problem => "{file.text()}: {problem}"
-  )
+  var faults = unused + still.map(stretch => report.no_steps_text(stretch, local))
+  if download.hours.is_empty() { faults.push("the file has no recorded time") }
+  var problems = faults.map(fault => "{file.text()}: {fault}")
   updated = save_download(folder, cow, hours) catch e {
     problems.push(match e {
       history.BadHistory(bad) => "{folder.display()}/{cow}.history: {bad.message}"

@@ -69,6 +69,7 @@ test "a damaged or missing file is reported, and the rest is still assessed" wit
       stderr: """
         collar: a.bin: reading ended at byte offset 211680: the record's length is 3, not 14
         collar: b.bin: no such file or folder
+        collar: c.bin: the file has no recorded time
         collar: d.bin: skipped 1 record with a reading that isn't a finite number
 
         """,

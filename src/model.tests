@@ -133,6 +133,10 @@ fn Cow.lines(self, rules: Rules) -> List<Text> {
 
 // What standard error says of her latest download.
 pub fn Cow.problems(self) -> Text {
+  if @hours.is_empty() and @still.is_empty() {
+    return "collar: {@name}.bin: the file has no recorded time\n"
+  }
+
   @still.map(run => "collar: {@name}.bin: no steps {times(run)}\n").join("")
 }
 
