@@ -598,6 +598,65 @@ test "a clock that sticks after two busy hours doesn't make a third" with scenar
   })
 }
 
+test "a new cow's clock that sticks at the end of her file is reported" with scenarios {
+  stuck = [1.0, 1.5, 1.0].map(strength => record(midnight + 900, upright * strength))
+  with_tool(() => {
+    write_file("0412.bin", standing(10) + stuck.join([]))
+    expect run_command("--history herd 0412.bin") == CommandResult {
+      exit_code: 1,
+      stdout: """
+        Likely in heat: 0 cows
+        Not yet assessable: 1 cow
+          0412  0 of 7 baseline days
+                part of her file couldn't be used
+
+        """,
+      stderr: "collar: 0412.bin: skipped 3 records with a repeated or earlier time\n",
+    }
+  })
+}
+
+test "over four days a cow is new, cleared, worth watching and then not assessed" with scenarios {
+  // How many hours she has from 02:00, her steps in 20 minutes of each, and what the report says.
+  days = [
+    (3, 70, "Not yet assessable: 1 cow\n  0412  0 of 1 baseline days"),
+    (
+      3,
+      80,
+      "No sign of heat: 1 cow\n  0412  3 hours assessed up to 2027-01-02 05:00, 240 steps an hour against her usual 210",
+    ),
+    (
+      1,
+      300,
+      "Worth watching: 1 cow\n  0412  raised since 2027-01-03 02:00, 900 steps an hour against her usual 240",
+    ),
+  ]
+
+  with_tool(() => {
+    command = "--history herd --min-days 1 0412.bin"
+    for day, (hours, steps, entry) in days {
+      first = 24 * (day - 6) + 2
+      walks = List.filled_by(hours, index => Walk { hour: first + index, minutes: 20, steps })
+      write_file("0412.bin", model.file_of(walks))
+      expect run_command(command) == CommandResult { stdout: "Likely in heat: 0 cows\n{entry}\n" }
+    }
+
+    short = Walk { hour: 24 * -3 + 2, minutes: 11, steps: 165 }
+    write_file("0412.bin", model.file_of([short, short]))
+    expect run_command(command) == CommandResult {
+      exit_code: 1,
+      stdout: """
+        Likely in heat: 0 cows
+        Not assessed: 1 cow
+          0412  too few hours were recorded
+                part of her file couldn't be used
+
+        """,
+      stderr: "collar: 0412.bin: skipped 661 records with a repeated or earlier time\n",
+    }
+  })
+}
+
 // Leaves a cow with a history, and two more downloads that aren't in it yet.
 fn prepare_downloads() {
   for day, folder in ["mon", "tue", "wed"] {
@@ -622,7 +681,8 @@ test "two runs at once both reach the history" with scenarios {
 }
 
 // Five nights of downloads, which start around midnight and may overlap, be empty or come late.
-// Some have about six hours without a step, before or after the rest, and some run backward.
+// Some have about six hours without a step, before or after the rest. Some give an hour twice, and
+// some run backward.
 test "the command agrees with a plain model of it" (seed: Int) with scenarios {
   var rng = random.new(seed)
   rules = Rules {
@@ -653,6 +713,7 @@ test "the command agrees with a plain model of it" (seed: Int) with scenarios {
           }
         }
 
+        if rng.below(6) == 0 and rng.choice(walks) is some(again) { walks.push(again) }
         if rng.below(4) == 0 { walks.reverse() }
         write_file("{cow.name}.bin", model.file_of(walks))
         cow.read(walks)

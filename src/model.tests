@@ -21,19 +21,26 @@ pub fn file_of(walks: [Walk]) -> List<u8> {
 
 pub data Rules { window: Int, min_days: Int, rise: Int }
 
-// A cow, and every walk of hers that's been saved, in order. `hours` and `still` are from her
-// latest download: the hours to assess, and those of each still stretch.
+// A cow, and every walk of hers that's been saved, in order. The rest is from her latest download:
+// the hours to assess, those of each still stretch, and how many records it repeated.
 pub data Cow {
   name: Text,
   walks: List<Walk> = [],
   hours: List<Int> = [],
   still: List<List<Int>> = [],
+  skipped: Int = 0,
 }
 
-// Reads a download that has one walk in each of its hours.
-pub fn Cow.read(edit self, walks: [Walk]) {
-  @still =
-    runs(walks.filter(walk => walk.steps == 0).map(walk => walk.hour)).filter(run => run.size >= 6)
+// Reads a download that has one walk in each of its hours, though it may give that more than once.
+pub fn Cow.read(edit self, given: [Walk]) {
+  var walks = List<Walk>()
+  @skipped = 0
+  for walk in given {
+    if walks.has(walk) { @skipped += walk.minutes * 60 + 1 } else { walks.push(walk) }
+  }
+
+  stepless = walks.filter(walk => walk.steps == 0).map(walk => walk.hour)
+  @still = runs(stepless).filter(run => run.size >= 6)
   kept = walks.filter(walk => not @still.any(run => run.has(walk.hour)))
   @walks.extend(kept)
   @hours = kept.map(walk => walk.hour)
@@ -128,16 +135,25 @@ fn Cow.verdict(self, rules: Rules) -> (Text, List<Text>) {
 }
 
 fn Cow.lines(self, rules: Rules) -> List<Text> {
-  @verdict(rules).1 + @still.map(run => "no steps {times(run)}, check her and her collar")
+  var lines = @verdict(rules).1
+  for run in @still {
+    lines.push("no steps {times(run)}, check her and her collar")
+  }
+
+  if @skipped > 0 { lines.push("part of her file couldn't be used") }
+  lines
 }
 
 // What standard error says of her latest download.
 pub fn Cow.problems(self) -> Text {
-  if @hours.is_empty() and @still.is_empty() {
-    return "collar: {@name}.bin: the file has no recorded time\n"
+  var problems = List<Text>()
+  if @skipped > 0 {
+    problems.push("skipped {@skipped.with_commas()} records with a repeated or earlier time")
   }
 
-  @still.map(run => "collar: {@name}.bin: no steps {times(run)}\n").join("")
+  for run in @still { problems.push("no steps {times(run)}") }
+  if @hours.is_empty() and @still.is_empty() { problems.push("the file has no recorded time") }
+  problems.map(problem => "collar: {@name}.bin: {problem}\n").join("")
 }
 
 // The report on the latest downloads, for cows that are in order and have one-letter names.
