@@ -6,7 +6,7 @@ const least_still_hours = 6
 // A run of hours that each have recorded time and no step.
 pub data StillStretch { first: Hour, last: Hour }
 
-fn has_no_step(hours: Map<Hour, Tally>, hour: Int) -> Bool {
+spec fn has_no_step(hours: Map<Hour, Tally>, hour: Int) -> Bool {
   Hour.of(hour) is some(valid)
     and hours.get(valid) is some(tally)
     and tally.recorded_ms > 0
@@ -37,6 +37,14 @@ spec fn run_start(hours: Map<Hour, Tally>, hour: Hour) -> Hour {
   if has_no_step(hours, hour - 1) { run_start(hours, hour - 1) } else { hour }
 }
 
+fn is_still(hours: Map<Hour, Tally>, hour: Int) -> Bool {
+  claim result == has_no_step(hours, hour)
+
+  valid = Hour.of(hour) else return false
+  tally = hours.get(valid) else return false
+  tally.recorded_ms > 0 and tally.steps == 0
+}
+
 // Returns the still stretch that begins with this hour, if one does.
 fn stretch_from(hours: Map<Hour, Tally>, first: Hour) -> StillStretch? {
   claim if result is some(stretch) { stretch.first == first and is_whole_stretch(hours, stretch) }
@@ -44,9 +52,9 @@ fn stretch_from(hours: Map<Hour, Tally>, first: Hour) -> StillStretch? {
     has_no_step(hours, first - 1) or any hour in first..first + 6 { not has_no_step(hours, hour) }
   }
 
-  if not has_no_step(hours, first) or has_no_step(hours, first - 1) { return none }
+  if not is_still(hours, first) or is_still(hours, first - 1) { return none }
   var last = first
-  while has_no_step(hours, last + 1) { last += 1 }
+  while is_still(hours, last + 1) { last += 1 }
   if last - first + 1 < least_still_hours { return none }
   StillStretch { first, last }
 }
