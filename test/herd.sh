@@ -29,6 +29,16 @@ diff - err <<'END'
 collar: downloads/2027-01-08/0555.bin: reading ended at byte offset 12095986: the record's length is 9, not 14
 END
 
+# A day that a file has twice leaves her history as it was.
+mkdir twice
+cat downloads/2027-01-08/0412.bin downloads/2027-01-08/0412.bin > twice/0412.bin
+cp herd/0412.history before
+code=0
+"$PROGRAM" --history herd twice/0412.bin > out 2> err || code=$?
+test "$code" = 1
+grep -qx 'collar: twice/0412.bin: skipped 864,000 records with a repeated or earlier time' err
+cmp before herd/0412.history
+
 # A day of a large herd is 6 GB, so its cows share one file's contents.
 mkdir large
 for cow in $(seq 500); do ln downloads/2027-01-08/0412.bin "large/$cow.bin"; done
