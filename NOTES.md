@@ -2,11 +2,7 @@
 
 ## Open questions
 - **Should a repeat from over 366 days back end the reading?** It does, since such a jump in time is how a wrong length shows, and rule 5 comes before rule 9. So in a file that covers more than 366 days, a repeat can cost her the records after it. That's reported as damage.
-- **What is the collar's exact record?** The spec gives no layout or units. We take 14 bytes, little-endian, with no header: a 64-bit count of milliseconds since 1970 UTC, then x, y and z in g. Check that against a real download.
-- **How does a wrong length show, when records have no length field?** At the end of a file, bytes are left over. In the middle, the records after it are out of line, so reading ends at the first impossible timestamp, and the message also gives the offset of the record before it, which is the likely culprit.
-- **Are the numbers right for this herd?** The spec gives none. The step thresholds, the filter's time constant and the rule for heat are judgment, and have only met made-up data.
-- **How far must activity exceed the baseline?** Half of all ordinary hours exceed it a little, so we ask for a margin, kept up for three hours in a row.
-- **What if only part of her day has enough baseline days?** The spec counts days for the cow, and we count them for each hour. The hours that have enough can flag her. Otherwise, three in a row that don't make her not yet assessable, since a whole heat could be in them. One or two are just left out.
+- **Can a still stretch be the download's last hour that counts?** We say no, since it isn't assessed. So a cow that's raised just before her collar goes still is "Worth watching", with the stretch's line below.
 
 ## Rules that must always hold
 1. A step counts only when the motion rises above the high threshold after it last fell below the low one, so noise near one threshold never counts twice.
@@ -22,6 +18,7 @@
 ## Other rules
 - The motion signal is the upward part of the acceleration that's left without gravity. The filter's time constant is 2 s, and the thresholds are 0.05 g and 0.15 g. They aren't options, since counts made with different ones can't be compared.
 - A gap of over a second, or a clock that goes back to a time that isn't skipped, is a break. It isn't recorded time, and the filter and the step detector start afresh after it.
+- A wrong length shows as bytes left over at a file's end, or as an impossible timestamp after it. Reading ends there, and for a timestamp the message also gives the offset of the record before it, which is the likely culprit.
 - A timestamp is impossible if it's over 366 days from the one before, or in the year 9999 or later. The records before a damaged one are still used.
 - A record with a reading that's infinite or not a number is skipped and reported, and reading goes on.
 - So is a record if one that's already been used from that file is in the same UTC hour, and has the same time or a later one. Standard error counts the two kinds apart, and a record of both kinds counts as the first. A skipped record makes no break.
@@ -29,10 +26,11 @@
 - A still stretch's hours aren't part of the download either, and what was already saved for them stays. Each stretch has a line in her entry, earliest first, after her verdict's and before "part of her file couldn't be used", which it doesn't cause. The lines replace "No sign of heat" or "too few hours were recorded", under "Not assessed". They're given even if her history can't be updated.
 - An hour counts if at least 20 minutes of it were recorded, and its steps are scaled up to a full hour. An hour that doesn't count ends a run of raised hours.
 - Baseline days are counted for each hour: they're the days in the window on which that hour counts. Of an even number of days, the median is the higher of the middle two.
+- The hours that have enough baseline days can flag her, whatever the others have. One or two in a row that have too few are just left out.
 - For the report's count of baseline days, each three hours in a row that count in the download get the highest of their counts, and the lowest of those is given. If there are no such three, it's the highest of any hour. A cow that isn't flagged is not yet assessable if that's under the minimum.
 - Hours are UTC hours, so after the clocks change, a cow's routine is an hour out from her baseline for a few days.
-- A download may start at any time and be of any length. All of its hours are assessed, whatever today's date is.
-- "Worth watching" follows "Likely in heat", and is left out when empty. She's listed there even if she has a still stretch or few hours. Her line covers the raised hours in a row that end with the download's last hour that counts, including any from an earlier download. That hour is the latest by the clock, and isn't one in a still stretch.
+- A download may start at any time and be of any length. Its hours are assessed whatever today's date is.
+- "Worth watching" follows "Likely in heat", and is left out when empty. She's listed there even if she has a still stretch or few hours. Her line covers the raised hours in a row that end with the download's last hour that counts, including any from an earlier download. That hour is the latest by the clock, wherever it is in the file.
 - A line under "No sign of heat" says when the latest assessed hour ended. Three assessed hours are enough to clear her.
 - If a download has no recorded time, or if the cow has a baseline but is neither flagged nor worth watching and fewer than three hours can be assessed, she's listed as "Not assessed". A cow with no file isn't listed.
 - Where two downloads share an hour, the one that recorded more of it is kept, or on a tie the one that was read last.
