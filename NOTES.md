@@ -32,7 +32,7 @@
 - A download may start at any time and be of any length. Its hours are assessed whatever today's date is.
 - "Worth watching" follows "Likely in heat", and is left out when empty. She's listed there even if she has a still stretch or few hours. Her line covers the raised hours in a row that end with the download's last hour that counts, including any from an earlier download. That hour is the latest by the clock, wherever it is in the file.
 - A line under "No sign of heat" says when the latest assessed hour ended. Three assessed hours are enough to clear her.
-- If a download has no recorded time, or if the cow has a baseline but is neither flagged nor worth watching and fewer than three hours can be assessed, she's listed as "Not assessed". A cow with no file isn't listed.
+- If a download has no recorded time outside still stretches, or if the cow has a baseline but is neither flagged nor worth watching and fewer than three hours can be assessed, she's listed as "Not assessed". A cow with no file isn't listed.
 - Where two downloads share an hour, the one that recorded more of it is kept, or on a tie the one that was read last.
 - Two files for one cow in the same run are refused. Names are matched exactly, after dropping the folder and the last extension.
 - A history is FOLDER/COW.history, and is never trimmed. One that's damaged or is another cow's is reported and left alone. Removing it starts her baseline again.
