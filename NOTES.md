@@ -1,8 +1,8 @@
 # Notes
 
 ## Open questions
-- **Should a repeat from over 366 days back end the reading?** It does, since such a jump in time is how a wrong length shows, and rule 5 comes before rule 9. So in a file that covers more than 366 days, a repeat can cost her the records after it. That's reported as damage.
-- **Can a still stretch be the download's last hour that counts?** We say no, since it isn't assessed. So a cow that's raised just before her collar goes still is "Worth watching", with the stretch's line below.
+- **Should a heat that's dated after now count?** It does, since a heat is any run among her saved hours. So if a collar's clock runs ahead, she can be given a time in the future, even while she's waiting today, though never for a heat that began while she was waiting. And while her latest heat is in the future, she's never due.
+- **Should a service that's later than an `in-calf` line end it?** It doesn't, since only `calved` and `empty` do. So if she loses the calf and is served again without an `empty` line, she's still in calf: she's never due, and never to be inseminated.
 
 ## Rules that must always hold
 1. A step counts only when the motion rises above the high threshold after it last fell below the low one, so noise near one threshold never counts twice.
@@ -14,12 +14,15 @@
 7. A cow with a still stretch is never cleared, and the stretch is never saved.
 8. A cow whose download's last hour that counts is raised is never under "No sign of heat".
 9. Repeating records that a file has already given never changes her steps or recorded time.
+10. I'm only ever told to inseminate a flagged cow that's in the diary, and never if she's in calf, waiting, already served for that heat, or past her time.
+11. A sound diary never changes who is flagged, her hours, or what's saved.
+12. Reordering or repeating a sound diary's lines never changes the report.
 
 ## Other rules
 - The motion signal is the upward part of the acceleration that's left without gravity. The filter's time constant is 2 s, and the thresholds are 0.05 g and 0.15 g. They aren't options, since counts made with different ones can't be compared.
 - A gap of over a second, or a clock that goes back to a time that isn't skipped, is a break. It isn't recorded time, and the filter and the step detector start afresh after it.
 - A wrong length shows as bytes left over at a file's end, or as an impossible timestamp after it. Reading ends there, and for a timestamp the message also gives the offset of the record before it, which is the likely culprit.
-- A timestamp is impossible if it's over 366 days from the one before, or in the year 9999 or later. The records before a damaged one are still used.
+- A timestamp is impossible if it's over 366 days from the one before, or in the year 9999 or later. The records before a damaged one are still used. That goes for a repeat from over 366 days back too, since rule 5 comes before rule 9.
 - A record with a reading that's infinite or not a number is skipped and reported, and reading goes on.
 - So is a record if one that's already been used from that file is in the same UTC hour, and has the same time or a later one. Standard error counts the two kinds apart, and a record of both kinds counts as the first. A skipped record makes no break.
 - An hour with no recorded time isn't part of a download, and isn't saved. A file with none at all is named on standard error, but that alone adds no line to her entry.
@@ -30,10 +33,19 @@
 - For the report's count of baseline days, each three hours in a row that count in the download get the highest of their counts, and the lowest of those is given. If there are no such three, it's the highest of any hour. A cow that isn't flagged is not yet assessable if that's under the minimum.
 - Hours are UTC hours, so after the clocks change, a cow's routine is an hour out from her baseline for a few days.
 - A download may start at any time and be of any length. Its hours are assessed whatever today's date is.
-- "Worth watching" follows "Likely in heat", and is left out when empty. She's listed there even if she has a still stretch or few hours. Her line covers the raised hours in a row that end with the download's last hour that counts, including any from an earlier download. That hour is the latest by the clock, wherever it is in the file.
+- "Worth watching" follows "Likely in heat", and is left out when empty. She's listed there even if she has a still stretch or few hours. Her line covers the raised hours in a row that end with the download's last hour that counts, including any from an earlier download. That hour is the latest by the clock, wherever it is in the file, and is never in a still stretch.
 - A line under "No sign of heat" says when the latest assessed hour ended. Three assessed hours are enough to clear her.
-- If a download has no recorded time outside still stretches, or if the cow has a baseline but is neither flagged nor worth watching and fewer than three hours can be assessed, she's listed as "Not assessed". A cow with no file isn't listed.
+- If a download has no recorded time outside still stretches, or if the cow has a baseline but is neither flagged nor worth watching and fewer than three hours can be assessed, she's listed as "Not assessed". A cow with no file is only listed if she's in the diary.
 - Where two downloads share an hour, the one that recorded more of it is kept, or on a tie the one that was read last.
 - Two files for one cow in the same run are refused. Names are matched exactly, after dropping the folder and the last extension.
 - A history is FOLDER/COW.history, and is never trimmed. One that's damaged or is another cow's is reported and left alone. Removing it starts her baseline again.
 - A history has a checksum. One that was saved without a checksum is accepted if it can be decoded, and gains one when it's next saved.
+- A diary line's date is written as 2026-12-18, and its event in lower case. One or more spaces separate the parts, and a tab doesn't. Spaces inside a name are kept. The white space that's ignored at either end includes Unicode's, such as a no-break space.
+- The diary is UTF-8, and may begin with a byte-order mark. A line that isn't UTF-8 is malformed, unless it's a comment. Lines end with LF or CR LF, and blank lines and comments are counted in a line's number.
+- A diary that's refused doesn't even make the history folder. One with no events is sound.
+- `--now` takes exactly the form "2027-01-08 14:00". It and `--wait` are checked even without `--diary`, and then change nothing.
+- A cow is in calf if her latest `in-calf` line has the same date as her latest `calved` or `empty`.
+- Heats are found afresh on each run, by its `--window`, `--min-days` and `--rise`. Only runs of three or more raised hours join up, so a stray raised hour neither starts a heat nor links two.
+- The 6 and 18 hours are hours that pass, even if the clocks change in them.
+- A cow that isn't in the diary can still be due, by her latest heat. A file that's empty or damaged is still a readable one, but a history that can't be updated isn't a usable one.
+- On standard error, the cows with no file come after the messages about files, in order of name.
