@@ -1,0 +1,63 @@
+// The farmer's breeding diary, which has lines such as "2026-12-18 served 0412".
+import time
+import unicode
+
+// A local date, as days since 1970.
+pub type Day = time.DayNumber
+
+pub table Event | word: Str {
+  calved        | "calved"
+  served        | "served"
+  in_calf       | "in-calf"
+  empty         | "empty"
+}
+
+pub data Line { day: Day, event: Event, cow: Text }
+
+pub table Fault | message: Str {
+  not_utf8      | "it isn't UTF-8"
+  bad_date      | "expected a date, such as 2026-12-18, and a space"
+  bad_event     | "expected calved, served, in-calf or empty after the date"
+  no_cow        | "expected a cow's name after the event"
+  after_today   | "its date is after today"
+}
+
+pub data BadLine { number: Int, fault: Fault }
+
+type Reading = ignored | sound(Line) | bad(Fault)
+
+// Splits off the first word, and the spaces after it.
+fn cut_word(text: Str) -> (Str, Str) {
+  (word, rest) = text.cut(' ')
+  after = rest else ""
+  (word, after[after.skip(0, " ")..])
+}
+
+fn read_line(raw: [u8], today: Day) -> Reading {
+  decoded = raw.utf8_lossy()
+  text = unicode.trim(decoded)
+  if text.is_empty() or text.starts_with("#") { return :ignored }
+  if raw.utf8() is none { return :bad(:not_utf8) }
+
+  (date_word, rest) = cut_word(text)
+  (event_word, cow) = cut_word(rest)
+  date = time.Date.parse(date_word) else return :bad(:bad_date)
+  event = Event.all.first_where(event => event.word == event_word) else return :bad(:bad_event)
+  if cow.is_empty() { return :bad(:no_cow) }
+  if date.day_number() > today { return :bad(:after_today) }
+  :sound(Line { day: date.day_number(), event, cow })
+}
+
+// Returns the events in a diary's file, or fails with its first bad line.
+pub fn parse(file: [u8], today: Day) -> List<Line> {
+  var lines = List<Line>()
+  for index, raw in (file.strip_prefix("\u{feff}") else file).split('\n').list() {
+    match read_line(raw, today) {
+      :ignored => {}
+      :sound(line) => lines.push(line)
+      :bad(fault) => fail BadLine { number: index + 1, fault }
+    }
+  }
+
+  lines
+}

@@ -1,0 +1,55 @@
+// 2027-01-07.
+const today: Day = 20_825
+
+test "a line has a date, an event and the rest as a name" {
+  text = "2027-01-07 calved 0412\n2027-01-06   served  Old  Bess\n2027-01-05 in-calf #7\n1970-01-01 empty Zoë"
+  expect parse(text, today) == [
+    Line { day: today, event: :calved, cow: "0412" },
+    Line { day: today - 1, event: :served, cow: "Old  Bess" },
+    Line { day: today - 2, event: :in_calf, cow: "#7" },
+    Line { day: 0, event: :empty, cow: "Zoë" },
+  ]
+}
+
+test "blank lines, comments and white space at either end are ignored" {
+  file = concat([
+    "\u{feff}# Autumn calvers\r\n\r\n \t\n  # 2027-13-01 Zo",
+    [0xeb],
+    "\n\t 2027-01-07 in-calf 0412\u{a0} \r\n",
+  ])
+
+  expect parse(file, today) == [Line { day: today, event: :in_calf, cow: "0412" }]
+  expect parse("", today).is_empty()
+}
+
+test "the first bad line is named, counting blank lines and comments" {
+  (line, fault) = each(
+    ("served 0412", Fault.bad_date),
+    ("2026-02-29 served 0412", Fault.bad_date),
+    ("2026-2-3 served 0412", Fault.bad_date),
+    ("2026-12-18\tserved\t0412", Fault.bad_date),
+    ("2026-12-18", Fault.bad_event),
+    ("2026-12-18 Served 0412", Fault.bad_event),
+    ("2026-12-18 in_calf 0412", Fault.bad_event),
+    ("2026-12-18 served0412", Fault.bad_event),
+    ("2026-12-18 served  ", Fault.no_cow),
+    ("2027-01-08 served 0412", Fault.after_today),
+  )
+
+  _ = parse("# Diary\n\n{line}\nnonsense\n", today) catch e {
+    expect e == BadLine { number: 3, fault }
+    return
+  }
+
+  panic("the diary was accepted")
+}
+
+expect parse(concat(["2026-12-18 served Zo", [0xeb]]), today) fails BadLine {
+  number: 1,
+  fault: :not_utf8,
+}
+
+test "any bytes are either read or refused" (file: List<u8>) {
+  lines = parse(file, today) catch _ { return }
+  expect lines.all(line => line.day <= today and not line.cow.is_empty())
+}
