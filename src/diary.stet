@@ -1,9 +1,12 @@
 // The farmer's breeding diary, which has lines such as "2026-12-18 served 0412".
 import time
 import unicode
+import zone { Zone }
 
 // A local date, as days since 1970.
 pub type Day = time.DayNumber
+
+pub fn day_of(moment: Moment, local: Zone) -> Day { local.to_local(moment).date.day_number() }
 
 pub table Event | word: Str {
   calved        | "calved"

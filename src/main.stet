@@ -1,14 +1,16 @@
-// collar --history FOLDER FILE...
+// collar --history FOLDER [--diary FILE] FILE...
 //
 // Reads a day's downloads, adds each to its cow's history, and prints which cows look to be in
-// heat.
+// heat. With a breeding diary, it also says when to inseminate them, and which cows are due.
 import cli
 import cores
 import io
 import system
-import zone { Zone }
+import time
+import zone { LocalTime, Zone }
 import ./activity { Download, Hour, Tally }
 import ./baseline { Days }
+import ./diary
 import ./heat { Percent, Policy }
 import ./history { History }
 import ./report { Entry }
@@ -25,6 +27,8 @@ data Options {
   window: Days = 10,    // how many days back a baseline reaches
   min_days: Days = 7,   // how many of those days a cow needs before she's assessed
   rise: Percent = 100,  // how far above her baseline an hour has to be
+  diary: cli.File?,     // the breeding diary, with lines such as "2026-12-18 served 0412"
+  now: Text?,           // a local time such as "2027-01-08 14:00", in place of the clock's
 } where min_days <= window, "--min-days is more than --window"
 
 type Files = List<cli.File> where it.size > 0
@@ -34,7 +38,9 @@ Options is cli.Cli {
   history as "--history FOLDER",
   window as "--window DAYS",
   min_days as "--min-days DAYS",
-  rise as "--rise PERCENT"
+  rise as "--rise PERCENT",
+  diary as "--diary FILE",
+  now as "--now TIME"
 }
 
 // A cow's part of the report, and the messages about her files for standard error.
@@ -57,6 +63,23 @@ fn repeated_cow(files: [cli.File]) -> Text? {
   }
 
   none
+}
+
+table BadTime | message: Str {
+  malformed   | "--now has to be a date and a time, such as \"2027-01-08 14:00\""
+  skipped     | "--now is a time that the clocks skip"
+}
+
+// Of a time that the clocks show twice, this returns the earlier.
+fn moment_of(text: Str, local: Zone) -> Moment {
+  (date_text, some(clock_text)) = text.cut(' ') else fail BadTime.malformed
+  if clock_text.size != "HH:MM".size { fail BadTime.malformed }
+  date = time.Date.parse(date_text) else fail BadTime.malformed
+  clock = time.TimeOfDay.parse(clock_text) else fail BadTime.malformed
+  match local.to_moment(LocalTime { date, time: clock }) {
+    :unique(moment) | :ambiguous(moment, _) => moment
+    :skipped(..) => fail BadTime.skipped
+  }
 }
 
 // Adds a download's hours to the cow's saved history, and returns the whole of it.
@@ -192,6 +215,19 @@ fn main() -> u8 {
   }
 
   local = zone.local(system.time_zone()) catch e { return report_error(2, "{e}") }
+  now = (if options.now is some(text) { moment_of(text, local) } else { Clock.now() }) catch e {
+    return report_error(2, e.message)
+  }
+
+  if options.diary is some(file) {
+    _ = diary.parse(io.read(file.path()), diary.day_of(now, local)) catch e {
+      return report_error(2, match e {
+        diary.BadLine(bad) => "{file.text()}: line {bad.number}: {bad.fault.message}"
+        io.Error(error) => error.unquoted()
+      })
+    }
+  }
+
   folder = options.history.path()
   io.make_folders(folder) catch e { return report_error(2, e.unquoted()) }
 

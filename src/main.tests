@@ -657,6 +657,59 @@ test "over four days a cow is new, cleared, worth watching and then not assessed
   })
 }
 
+// Its clocks go from 01:00 to 02:00 on 2027-03-28, and from 02:00 back to 01:00 on 2027-10-31.
+const british = "GMT0BST,M3.5.0/1,M10.5.0"
+
+test "a time that occurs twice is taken as the earlier" {
+  local = zone.parse_posix(british) else panic("it's a valid rule")
+  expect "{moment_of("2027-10-31 01:30", local)}" == "2027-10-31T00:30:00.000Z"
+  expect "{moment_of("2027-10-31 02:00", local)}" == "2027-10-31T02:00:00.000Z"
+}
+
+test "a bad diary or time is refused, and nothing is saved" with scenarios {
+  malformed = "--now has to be a date and a time, such as \"2027-01-08 14:00\""
+  (options, message) = each(
+    ("--diary lost.txt", "lost.txt: no such file or folder"),
+    ("--diary diary.txt --now '2027-01-02 23:59'", "diary.txt: line 3: its date is after today"),
+    (
+      "--diary diary.txt --now '2027-01-03 00:00'",
+      "diary.txt: line 4: expected calved, served, in-calf or empty after the date",
+    ),
+    ("--now '2027-03-28 01:30'", "--now is a time that the clocks skip"),
+    ("--now '2027-02-29 14:00'", malformed),
+    ("--now '2027-01-08 24:00'", malformed),
+    ("--now '2027-01-08 14:00:00'", malformed),
+    ("--now 2027-01-08", malformed),
+  )
+
+  with_tool(() => {
+    write_file("a.bin", standing(3))
+    write_file(
+      "diary.txt",
+      """
+        # Pregnancy checks
+        2026-09-01 calved 0412
+        2027-01-03 in-calf 0412
+        2026-12-01 pregnant 0230
+        """,
+    )
+    expect run_command("TZ={british} --history herd {options} a.bin")
+      == CommandResult { exit_code: 2, stderr: "collar: {message}\n" }
+    expect read_file_bytes("herd/a.history") is none
+  })
+}
+
+test "today is the local date on the machine's clock" with scenarios {
+  (zone_name, exit_code) = each(("UTC", 0), ("EST5", 2))
+  with_tool(() => {
+    scenarios.move_clock(Duration.from_ms(midnight + hour_ms - scenarios.checkpoint().at))
+    write_file("a.bin", standing(3))
+    write_file("diary.txt", "2027-01-07 served a")
+    expect run_command("TZ={zone_name} --history herd --diary diary.txt a.bin").exit_code
+      == exit_code
+  })
+}
+
 // Leaves a cow with a history, and two more downloads that aren't in it yet.
 fn prepare_downloads() {
   for day, folder in ["mon", "tue", "wed"] {
