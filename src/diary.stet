@@ -64,3 +64,39 @@ pub fn parse(file: [u8], today: Day) -> List<Line> {
 
   lines
 }
+
+// The date of a cow's latest line of each event, which is all that the rules ask of the diary.
+pub data Latest {
+  calved: Day? = none,
+  served: Day? = none,
+  in_calf: Day? = none,
+  empty: Day? = none,
+}
+
+fn later(known: Day?, day: Day) -> Day { max(known else day, day) }
+
+fn Latest.add(edit self, event: Event, day: Day) {
+  match event {
+    :calved => @calved = later(@calved, day)
+    :served => @served = later(@served, day)
+    :in_calf => @in_calf = later(@in_calf, day)
+    :empty => @empty = later(@empty, day)
+  }
+}
+
+pub type Diary { by_cow: Map<Text, Latest> }
+
+pub fn Diary.of(lines: [Line]) -> Diary {
+  var by_cow = Map<Text, Latest>()
+  for line in lines {
+    by_cow.get_or_insert(line.cow, Latest {}).add(line.event, line.day)
+  }
+
+  Diary { by_cow }
+}
+
+// Returns none if she isn't in the diary.
+pub fn Diary.latest(self, cow: Str) -> Latest? { @by_cow.get(cow) }
+
+// They're in order of name, so that the order of the lines can't show.
+pub fn Diary.cows(self) -> List<Text> { @by_cow.keys().sorted() }

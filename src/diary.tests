@@ -53,3 +53,20 @@ test "any bytes are either read or refused" (file: List<u8>) {
   lines = parse(file, today) catch _ { return }
   expect lines.all(line => line.day <= today and not line.cow.is_empty())
 }
+
+test "each cow has the latest date of each of her own events, whatever the order" {
+  lines = parse(
+    """
+      2026-12-18 served 412
+      2027-01-07 served 0412
+      2026-12-18 served 0412
+      2027-01-01 calved 0412
+      """,
+    today,
+  )
+  diary = Diary.of(each(lines, lines.reversed(), lines + lines))
+  expect diary.cows() == ["0412", "412"]
+  expect diary.latest("0412") == Latest { calved: today - 6, served: today }
+  expect diary.latest("412") == Latest { served: today - 20 }
+  expect diary.latest("12") is none
+}

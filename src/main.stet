@@ -10,7 +10,7 @@ import time
 import zone { LocalTime, Zone }
 import ./activity { Download, Hour, Tally }
 import ./baseline { Days }
-import ./diary
+import ./diary { Diary }
 import ./heat { Percent, Policy }
 import ./history { History }
 import ./report { Entry }
@@ -195,6 +195,15 @@ fn assess_cow(file: cli.File, folder: Path, policy: Policy, local: Zone) -> Outc
   Outcome { entry, problems }
 }
 
+// The outcomes for the diary's cows that have no file in this run.
+fn missing_cows(known: Diary, files: [cli.File]) -> List<Outcome> {
+  given = Set.of(files.map(file => cow_of(file.text())))
+  known.cows().filter(cow => not given.has(cow)).map(cow => Outcome {
+    entry: Entry.of_failure(cow, "no file was given"),
+    problems: ["no file was given for cow {cow}"],
+  })
+}
+
 fn report_error(exit_code: u8, message: Str) -> u8 {
   io.report(exit_code, "collar: {system.unquoted_line(message)}")
 }
@@ -219,20 +228,25 @@ fn main() -> u8 {
     return report_error(2, e.message)
   }
 
+  var breeding: Diary? = none
   if options.diary is some(file) {
-    _ = diary.parse(io.read(file.path()), diary.day_of(now, local)) catch e {
+    lines = diary.parse(io.read(file.path()), diary.day_of(now, local)) catch e {
       return report_error(2, match e {
         diary.BadLine(bad) => "{file.text()}: line {bad.number}: {bad.fault.message}"
         io.Error(error) => error.unquoted()
       })
     }
+
+    breeding = Diary.of(lines)
   }
 
   folder = options.history.path()
   io.make_folders(folder) catch e { return report_error(2, e.unquoted()) }
 
   policy = Policy { window: options.window, min_days: options.min_days, rise_percent: options.rise }
-  outcomes = cores.map(options.files, file => assess_cow(file, folder, policy, local))
+  var outcomes = cores.map(options.files, file => assess_cow(file, folder, policy, local))
+  if breeding is some(known) { outcomes.append(missing_cows(known, options.files)) }
+
   var exit_code: u8 = 0
   for outcome in outcomes {
     for problem in outcome.problems { exit_code = report_error(1, problem) }

@@ -710,6 +710,32 @@ test "today is the local date on the machine's clock" with scenarios {
   })
 }
 
+test "a cow in the diary with no file is named, and her history is left alone" with scenarios {
+  with_tool(() => {
+    write_history([-1], 180)
+    saved = read_file_bytes("herd/a.history")
+    write_file("0412.bin", standing(3))
+    write_file("diary.txt", "2026-09-01 calved a\n2026-09-01 empty 412\n2026-09-01 calved 0412\n")
+    expect run_command("--history herd --diary diary.txt --now '2027-01-07 12:00' 0412.bin")
+      == CommandResult {
+        exit_code: 1,
+        stdout: """
+          Likely in heat: 0 cows
+          Not assessed: 2 cows
+            412   no file was given
+            a     no file was given
+          Not yet assessable: 1 cow
+            0412  0 of 7 baseline days
+
+          """,
+        stderr: "collar: no file was given for cow 412\ncollar: no file was given for cow a\n",
+      }
+
+    expect read_file_bytes("herd/a.history") == saved
+    expect read_file_bytes("herd/412.history") is none
+  })
+}
+
 // Leaves a cow with a history, and two more downloads that aren't in it yet.
 fn prepare_downloads() {
   for day, folder in ["mon", "tue", "wed"] {
