@@ -6,6 +6,9 @@ import ./history { History }
 // A shorter burst is more likely to be a walk to a new field, or a late milking.
 pub const least_spell_hours = 3
 
+// Spells with no more hours than this between them are one heat.
+const longest_pause_hours = 6
+
 // At night her usual rate is so low that getting up for a drink would double it.
 const least_rise: Rate = 100
 
@@ -272,6 +275,34 @@ pub fn assess(history: History, hours: [Hour], policy: Policy) -> Verdict {
 
   assessed = hours.filter(hour => compare(history, hour, policy) is not none)
   if assessed.size < least_spell_hours { :too_little_recorded } else { :no_sign(assessed) }
+}
+
+// Returns a spell that this hour follows after a short pause or none, if there is one.
+fn spell_shortly_before(history: History, hour: Hour, policy: Policy) -> Spell? {
+  for earlier in max(0, hour - 1 - longest_pause_hours)..hour {
+    if spell_around(history, earlier, policy) is some(spell) { return spell }
+  }
+
+  none
+}
+
+// Returns the first hour of the heat that the spell is part of.
+pub fn start_of_heat(history: History, spell: Spell, policy: Policy) -> Hour {
+  var began = spell.first
+  while spell_shortly_before(history, began, policy) is some(earlier) { began = earlier.first }
+  began
+}
+
+// Returns the first hour of the latest heat in her whole history.
+pub fn start_of_latest_heat(history: History, policy: Policy) -> Hour? {
+  hours = history.hours.keys().sorted()
+  for _, hour in reverse hours {
+    if spell_around(history, hour, policy) is some(spell) {
+      return start_of_heat(history, spell, policy)
+    }
+  }
+
+  none
 }
 
 // The two harms, stated without the median or the margins. A cow that's no busier than on half of

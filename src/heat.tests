@@ -162,3 +162,36 @@ test "a cow that's flagged or not yet assessable stays so, though her last hour 
   history.record([180, 181, 182], 900)
   expect assess(history, day(7), policy) == :in_heat([Spell { first: 180, last: 182 }])
 }
+
+test "spells are one heat with up to six hours between them, however many there are" {
+  pause = each(1..=8)
+  var history = steady_cow(9, 200)
+  firsts = [180, 183 + pause, 186 + 2 * pause]
+  for first in firsts { history.record([first, first + 1, first + 2], 900) }
+  began = if pause <= 6 { 180 } else { firsts[2] }
+  expect start_of_heat(history, Spell { first: firsts[2], last: firsts[2] + 2 }, policy) == began
+  expect start_of_latest_heat(history, policy) == began
+}
+
+test "a shorter rise is no heat, and neither starts one nor links two" {
+  var history = steady_cow(9, 200)
+  history.record([170, 171, 178, 179, 200, 201], 900)
+  expect start_of_latest_heat(history, policy) is none
+
+  history.record([173, 174, 175], 900)
+  expect start_of_latest_heat(history, policy) == 173
+
+  history.record([183, 184, 185], 900)
+  expect start_of_latest_heat(history, policy) == 183
+}
+
+test "her latest heat is the latest by the clock, whichever was saved last" {
+  var history = History.new("daisy")
+  history.record([720, 721, 722], 900)
+  history.record([240, 241, 242], 900)
+  for number in 0..30 {
+    history.record(day(number).filter(hour => not history.hours.has(hour)), 200)
+  }
+
+  expect start_of_latest_heat(history, policy) == 720
+}
