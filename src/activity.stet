@@ -16,6 +16,8 @@ const longest_interval_ms = 1000
 // Hours since 1970 UTC. Unlike local hours, these never skip or repeat.
 pub type Hour = Int where 0 <= it < records.end_of_time_ms / hour_ms
 
+pub fn start_of(hour: Int) -> Moment { Moment.from_ms(hour * hour_ms) }
+
 // No file can hold this many steps. The bound keeps a damaged history from overflowing a rate.
 pub type Steps = Int where 0 <= it <= 1 << 40
 

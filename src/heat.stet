@@ -287,7 +287,7 @@ fn spell_shortly_before(history: History, hour: Hour, policy: Policy) -> Spell? 
 }
 
 // Returns the first hour of the heat that the spell is part of.
-pub fn start_of_heat(history: History, spell: Spell, policy: Policy) -> Hour {
+fn start_of_heat(history: History, spell: Spell, policy: Policy) -> Hour {
   var began = spell.first
   while spell_shortly_before(history, began, policy) is some(earlier) { began = earlier.first }
   began
@@ -303,6 +303,15 @@ pub fn start_of_latest_heat(history: History, policy: Policy) -> Hour? {
   }
 
   none
+}
+
+// The heat that her breeding goes by.
+pub type Heat = flagged(began: Hour)
+
+pub fn heat_of(history: History, verdict: Verdict, policy: Policy) -> Heat? {
+  :in_heat(spells) = verdict else return none
+  last = spells.last() else panic("she's only flagged for some spell")
+  :flagged(start_of_heat(history, last, policy))
 }
 
 // The two harms, stated without the median or the margins. A cow that's no busier than on half of

@@ -10,8 +10,9 @@ import time
 import zone { LocalTime, Zone }
 import ./activity { Download, Hour, Tally }
 import ./baseline { Days }
+import ./breeding { Breeding, Wait }
 import ./diary { Diary }
-import ./heat { Percent, Policy }
+import ./heat { Heat, Percent, Policy }
 import ./history { History }
 import ./report { Entry }
 import ./stillness { is_in_still_stretch }
@@ -28,6 +29,7 @@ data Options {
   min_days: Days = 7,   // how many of those days a cow needs before she's assessed
   rise: Percent = 100,  // how far above her baseline an hour has to be
   diary: cli.File?,     // the breeding diary, with lines such as "2026-12-18 served 0412"
+  wait: Wait = 50,      // how many days after calving a cow isn't to be served
   now: Text?,           // a local time such as "2027-01-08 14:00", in place of the clock's
 } where min_days <= window, "--min-days is more than --window"
 
@@ -40,11 +42,20 @@ Options is cli.Cli {
   min_days as "--min-days DAYS",
   rise as "--rise PERCENT",
   diary as "--diary FILE",
+  wait as "--wait DAYS",
   now as "--now TIME"
 }
 
-// A cow's part of the report, and the messages about her files for standard error.
-data Outcome { entry: Entry, problems: List<Text> }
+// A cow's part of the report, the messages about her files for standard error, and her heat, if one
+// was looked for and found.
+data Outcome { entry: Entry, problems: List<Text>, heat: Heat? = none }
+
+// Ends her entry with the line that the diary calls for, if any.
+fn Outcome.add_breeding_line(edit self, breeding: Breeding) {
+  if @heat is some(:flagged(began)) {
+    @entry.add_advice(breeding.advice(@entry.cow, began), breeding.local)
+  }
+}
 
 // A cow is known by her file's name, without its folder or its extension.
 fn cow_of(path: Str) -> Text {
@@ -119,7 +130,14 @@ fn unused_parts(download: Download) -> List<Text> {
 }
 
 // Trouble with one cow's files goes in her outcome, so that the rest of the herd is still assessed.
-fn assess_cow(file: cli.File, folder: Path, policy: Policy, local: Zone) -> Outcome {
+// It isn't given the diary, which therefore can't change her verdict or what's saved.
+fn assess_cow(
+  file: cli.File,
+  folder: Path,
+  policy: Policy,
+  local: Zone,
+  finds_heat: Bool,
+) -> Outcome {
   // What's measured is her file, and all of that goes into her history but for its still stretches.
   claim before activity.measure(contents) {
     last io.read(path, _) returned bytes and path == file.path() and contents == bytes
@@ -192,7 +210,11 @@ fn assess_cow(file: cli.File, folder: Path, policy: Policy, local: Zone) -> Outc
   verdict = heat.assess(updated, hours.keys(), policy)
   var entry = Entry.of_verdict(updated, verdict, still, policy, local)
   if not unused.is_empty() { entry.add_note("part of her file couldn't be used") }
-  Outcome { entry, problems }
+  Outcome {
+    entry,
+    problems,
+    heat: if finds_heat { heat.heat_of(updated, verdict, policy) } else { none },
+  }
 }
 
 // The outcomes for the diary's cows that have no file in this run.
@@ -210,7 +232,7 @@ fn report_error(exit_code: u8, message: Str) -> u8 {
 
 fn main() -> u8 {
   // Every cow is judged by the options that were given.
-  claim before assess_cow(_, _, rules, _) {
+  claim before assess_cow(_, _, rules, _, _) {
     any cli.read<Options>(_, _, _, _, _) returned given {
       rules.window == given.window
         and rules.min_days == given.min_days
@@ -228,7 +250,7 @@ fn main() -> u8 {
     return report_error(2, e.message)
   }
 
-  var breeding: Diary? = none
+  var given_breeding: Breeding? = none
   if options.diary is some(file) {
     lines = diary.parse(io.read(file.path()), diary.day_of(now, local)) catch e {
       return report_error(2, match e {
@@ -237,15 +259,20 @@ fn main() -> u8 {
       })
     }
 
-    breeding = Diary.of(lines)
+    given_breeding = Breeding { diary: Diary.of(lines), wait: options.wait, now, local }
   }
 
   folder = options.history.path()
   io.make_folders(folder) catch e { return report_error(2, e.unquoted()) }
 
   policy = Policy { window: options.window, min_days: options.min_days, rise_percent: options.rise }
-  var outcomes = cores.map(options.files, file => assess_cow(file, folder, policy, local))
-  if breeding is some(known) { outcomes.append(missing_cows(known, options.files)) }
+  has_diary = options.diary is not none
+  var outcomes =
+    cores.map(options.files, file => assess_cow(file, folder, policy, local, has_diary))
+  if given_breeding is some(breeding) {
+    outcomes.append(missing_cows(breeding.diary, options.files))
+    for edit outcome in outcomes { outcome.add_breeding_line(breeding) }
+  }
 
   var exit_code: u8 = 0
   for outcome in outcomes {

@@ -213,6 +213,8 @@ test "a command that can't start says why, and saves nothing" with scenarios {
     ("--history herd a.bin b.bin a.bin", "more than one file is for cow a"),
     ("--history herd --min-days 0 a.bin", "--min-days"),
     ("--history herd --window 5 a.bin", "--min-days is more than --window"),
+    ("--history herd --wait 366 a.bin", "--wait"),
+    ("--history herd --wait -1 a.bin", "--wait"),
     ("--history a.bin a.bin", "a.bin"),
     ("TZ=Nowhere/Land --history herd a.bin", "Nowhere/Land"),
   )
@@ -733,6 +735,126 @@ test "a cow in the diary with no file is named, and her history is left alone" w
 
     expect read_file_bytes("herd/a.history") == saved
     expect read_file_bytes("herd/412.history") is none
+  })
+}
+
+// A download with 20 minutes of each of these hours, which count from the start of 2027-01-01.
+fn january(hours: [Int], steps: Int) -> List<u8> {
+  model.file_of(hours.map(hour => Walk { hour: hour - 6 * 24, minutes: 20, steps }))
+}
+
+// Gives cow 0412 a baseline on 1 January, and two files: a/ has that and a run from 02:00 on the
+// 2nd, and b/ has a run from 11:00, which is the same heat.
+fn write_two_runs() {
+  write_file("a/0412.bin", january([2, 3, 4, 11, 12, 13], 70) + january([26, 27, 28], 300))
+  write_file("b/0412.bin", january([35, 36, 37], 300))
+}
+
+fn run_with_diary(text: Str, now: Str, rest: Str, zone_name: Str = "UTC") -> CommandResult {
+  write_file("diary.txt", text)
+  run_command("TZ={zone_name} --history herd --min-days 1 --diary diary.txt --now '{now}' {rest}")
+}
+
+// The report on 0412 alone, when she's flagged for these times.
+fn flagged_report(times: Str, advice: Str) -> Text {
+  "Likely in heat: 1 cow\n  0412  {times}, 900 steps an hour against her usual 210\n        {advice}\n"
+}
+
+test "a flagged cow is advised on by a heat that began in an earlier download" with scenarios {
+  with_tool(() => {
+    write_two_runs()
+    autumn = "# Autumn calvers\r\n\r\n  2026-11-13  calved 0412 \r\n2026-03-20 in-calf 0412\r\n2026-02-04 served 0412"
+    expect run_with_diary(autumn, "2027-01-02 07:59", "a/0412.bin") == CommandResult {
+      stdout: flagged_report("2027-01-02 02:00 to 05:00", "inseminate 2027-01-02 08:00 to 20:00"),
+    }
+
+    for (text, now, options, advice) in [
+      (
+        "2026-09-01 calved 0412\n2027-01-01 served 0412\n",
+        "2027-01-02 14:00",
+        "",
+        "inseminate now, until 2027-01-02 20:00",
+      ),
+      (
+        "2026-09-01 calved 0412\n",
+        "2027-01-02 20:00",
+        "",
+        "too late to inseminate since 2027-01-02 20:00",
+      ),
+      (
+        "2026-12-01 in-calf 0412\n2026-12-01 empty 0412\n2026-06-01 calved 0412\n",
+        "2027-01-02 14:00",
+        "",
+        "don't inseminate: in calf, have her checked",
+      ),
+      (
+        "2026-11-13 calved 0412\n2027-01-02 served 0412\n",
+        "2027-01-03 06:00",
+        "--wait 51",
+        "don't inseminate: calved 2026-11-13",
+      ),
+      ("2026-11-14 calved 0412\n", "2027-01-03 06:00", "", "don't inseminate: calved 2026-11-14"),
+      (
+        "2026-11-13 calved 0412\n2027-01-02 served 0412\n",
+        "2027-01-03 06:00",
+        "",
+        "already served 2027-01-02",
+      ),
+      ("", "2027-01-02 14:00", "", "no advice: she isn't in the diary"),
+    ] {
+      expect run_with_diary(text, now, "{options} b/0412.bin")
+        == CommandResult { stdout: flagged_report("2027-01-02 11:00 to 14:00", advice) }
+    }
+  })
+}
+
+test "advice goes by the farm's dates, and by hours that pass when its clocks change"
+    with scenarios {
+  (zone_name, text, now, times, advice) = each(
+    (
+      "EST5",
+      "2027-01-01 served 0412",
+      "2027-01-02 01:00",
+      "2027-01-01 21:00 to 2027-01-02 00:00",
+      "already served 2027-01-01",
+    ),
+    (
+      "JST-9",
+      "2027-01-01 served 0412",
+      "2027-01-02 16:59",
+      "2027-01-02 11:00 to 14:00",
+      "inseminate 2027-01-02 17:00 to 2027-01-03 05:00",
+    ),
+    (
+      "GMT0BST,J2/12,J300",
+      "2027-01-01 served 0412",
+      "2027-01-02 20:30",
+      "2027-01-02 02:00 to 05:00",
+      "inseminate now, until 2027-01-02 21:00",
+    ),
+  )
+
+  with_tool(() => {
+    write_two_runs()
+    expect run_with_diary(text, now, "a/0412.bin", zone_name)
+      == CommandResult { stdout: flagged_report(times, advice) }
+  })
+}
+
+test "advice is about her last listed run, and comes last" with scenarios {
+  with_tool(() => {
+    write_file(
+      "0412.bin",
+      january([2, 3, 4, 12, 13, 14], 70) + january([26, 27, 28, 36, 37, 38], 300) + [1],
+    )
+    expect run_with_diary("2026-09-01 calved 0412", "2027-01-02 15:00", "0412.bin").stdout == """
+      Likely in heat: 1 cow
+        0412  2027-01-02 02:00 to 05:00, 900 steps an hour against her usual 210
+              2027-01-02 12:00 to 15:00, 900 steps an hour against her usual 210
+              part of her file couldn't be used
+              inseminate 2027-01-02 18:00 to 2027-01-03 06:00
+
+      """
   })
 }
 

@@ -1,7 +1,10 @@
 // The herd's report, with the cows that need the inseminator first.
 import printf
+import time
 import zone { Zone }
-import ./activity { Hour, hour_ms }
+import ./activity { Hour, start_of }
+import ./breeding { Advice }
+import ./diary { Day }
 import ./heat { Policy, Verdict }
 import ./history { History }
 import ./stillness { StillStretch }
@@ -17,7 +20,7 @@ table Section  | title: Str {
 }
 
 // What the report says of one cow.
-pub type Entry { cow: Text, section: Section, details: List<Text> }
+pub type Entry { pub readonly cow: Text, section: Section, details: List<Text> }
 
 pub spec fn Entry.is_cleared(self) -> Bool { @section is :no_sign }
 
@@ -89,11 +92,25 @@ pub fn no_steps_text(stretch: StillStretch, local: Zone) -> Text {
   "no steps {times_of(stretch.first, stretch.last, local)}"
 }
 
-fn start_of(hour: Int) -> Moment { Moment.from_ms(hour * hour_ms) }
+pub fn Entry.add_advice(edit self, advice: Advice, local: Zone) {
+  @add_note(match advice {
+    :not_in_diary => "no advice: she isn't in the diary"
+    :in_calf => "don't inseminate: in calf, have her checked"
+    :waiting(calved) => "don't inseminate: calved {date_of(calved)}"
+    :already_served(day) => "already served {date_of(day)}"
+    :too_late(since) => "too late to inseminate since {local.format(date_and_time, since)}"
+    :inseminate_now(until) => "inseminate now, until {local.format(date_and_time, until)}"
+    :inseminate_later(from, until) => "inseminate {times_between(from, until, local)}"
+  })
+}
+
+fn date_of(day: Day) -> time.Date { time.Date.from_day_number(day) }
 
 fn times_of(first: Hour, last: Hour, local: Zone) -> Text {
-  start = start_of(first)
-  end = start_of(last + 1)
+  times_between(start_of(first), start_of(last + 1), local)
+}
+
+fn times_between(start: Moment, end: Moment, local: Zone) -> Text {
   is_one_day = local.to_local(start).date == local.to_local(end).date
   end_pattern = if is_one_day { "%H:%M" } else { date_and_time }
   "{local.format(date_and_time, start)} to {local.format(end_pattern, end)}"

@@ -1,4 +1,4 @@
-import ./activity { Tally }
+import ./activity { Tally, hour_ms }
 import ./collars { midnight }
 import ./heat { Spell }
 
