@@ -1,4 +1,5 @@
-// Decides, from the diary, whether and when a flagged cow should be inseminated.
+// Decides, from the diary, whether and when a flagged cow should be inseminated, and which
+// other cows are due in heat.
 import zone { Zone }
 import ./activity { Hour, start_of }
 import ./diary { Day, Diary, Latest, day_of }
@@ -6,6 +7,10 @@ import ./diary { Day, Diary, Latest, day_of }
 // The time to inseminate, counted from the start of her heat.
 const time_starts = 6h
 const time_is_over = 18h
+
+// The days on which she's due, counted from her latest service or heat.
+const first_due_day = 18
+const last_due_day = 24
 
 // How many days after calving she's left before she's served.
 pub type Wait = Int where 0 <= it <= 365
@@ -42,4 +47,23 @@ pub fn Breeding.advice(self, cow: Str, first_hour: Hour) -> Advice {
   (from, until) = (began + time_starts, began + time_is_over)
   if @now >= until { return :too_late(until) }
   if @now >= from { :inseminate_now(until) } else { :inseminate_later(from, until) }
+}
+
+// Today is this many days after her latest service or the start of her latest heat.
+pub data Due { days: Int, since: Day }
+
+// Returns none unless this cow, which isn't flagged, is due today. She needn't be in the diary.
+pub fn Breeding.due(self, cow: Str, latest_heat: Hour?) -> Due? {
+  latest = @diary.latest(cow) else Latest {}
+  today = day_of(@now, @local)
+  if is_in_calf(latest) { return none }
+  if latest.calved is some(calved) and @is_waiting(calved, today) { return none }
+
+  since = try match latest_heat {
+    some(first_hour) => some(diary.later(latest.served, day_of(start_of(first_hour), @local)))
+    none => latest.served
+  }
+
+  days = today - since
+  if first_due_day <= days <= last_due_day { Due { days, since } } else { none }
 }

@@ -45,3 +45,29 @@ test "with no wait, she's only waiting before the day that she calved" {
   expect breeding.advice("a", first_hour) is :inseminate_now(_)
   expect breeding.advice("a", first_hour - 3) == :waiting(today)
 }
+
+test "she's due from 18 to 24 days after a service, or a heat" {
+  days = each(0..30)
+  now = start_of(first_hour + 24 * days) + each(-2h, 22h - 1ms)
+  due = if 18 <= days <= 24 { some(Due { days, since: today }) } else { none }
+  expect breeding_of("2027-01-07 served a", now).due("a", none) == due
+  expect breeding_of("", now).due("a", first_hour) == due
+  expect breeding_of("2027-01-07 served b", now).due("a", none) is none
+}
+
+test "she's due by the later of her service and her heat, unless in calf or waiting today" {
+  (text, heat_days_ago, days) = each(
+    ("2026-12-17 served a", 23, some(21)),
+    ("2026-12-17 served a", 19, some(19)),
+    ("2026-12-17 served a", 2, none),
+    ("2026-12-17 served a", -2, none),
+    ("2026-12-17 served a\n2027-01-06 served a", 21, none),
+    ("2027-01-07 in-calf a", 21, none),
+    ("2027-01-06 in-calf a\n2027-01-07 empty a", 21, some(21)),
+    ("2026-11-19 calved a", 21, none),
+    ("2026-11-18 calved a", 21, some(21)),
+  )
+
+  due = breeding_of(text, start_of(first_hour)).due("a", first_hour - 24 * heat_days_ago)
+  expect due?.days == days
+}

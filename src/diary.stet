@@ -73,7 +73,7 @@ pub data Latest {
   empty: Day? = none,
 }
 
-fn later(known: Day?, day: Day) -> Day { max(known else day, day) }
+pub fn later(known: Day?, day: Day) -> Day { max(known else day, day) }
 
 fn Latest.add(edit self, event: Event, day: Day) {
   match event {

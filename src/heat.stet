@@ -294,7 +294,7 @@ fn start_of_heat(history: History, spell: Spell, policy: Policy) -> Hour {
 }
 
 // Returns the first hour of the latest heat in her whole history.
-pub fn start_of_latest_heat(history: History, policy: Policy) -> Hour? {
+fn start_of_latest_heat(history: History, policy: Policy) -> Hour? {
   hours = history.hours.keys().sorted()
   for _, hour in reverse hours {
     if spell_around(history, hour, policy) is some(spell) {
@@ -305,11 +305,11 @@ pub fn start_of_latest_heat(history: History, policy: Policy) -> Hour? {
   none
 }
 
-// The heat that her breeding goes by.
-pub type Heat = flagged(began: Hour)
+// The heat that her breeding goes by: her last listed spell's if she's flagged, or else her latest.
+pub type Heat = flagged(began: Hour) | latest(began: Hour)
 
 pub fn heat_of(history: History, verdict: Verdict, policy: Policy) -> Heat? {
-  :in_heat(spells) = verdict else return none
+  :in_heat(spells) = verdict else return :latest(try start_of_latest_heat(history, policy))
   last = spells.last() else panic("she's only flagged for some spell")
   :flagged(start_of_heat(history, last, policy))
 }

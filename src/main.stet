@@ -52,9 +52,16 @@ data Outcome { entry: Entry, problems: List<Text>, heat: Heat? = none }
 
 // Ends her entry with the line that the diary calls for, if any.
 fn Outcome.add_breeding_line(edit self, breeding: Breeding) {
-  if @heat is some(:flagged(began)) {
-    @entry.add_advice(breeding.advice(@entry.cow, began), breeding.local)
+  latest_heat: Hour? = match @heat {
+    some(:flagged(began)) => {
+      @entry.add_advice(breeding.advice(@entry.cow, began), breeding.local)
+      return
+    }
+    some(:latest(began)) => began
+    none => none
   }
+
+  if breeding.due(@entry.cow, latest_heat) is some(due) { @entry.add_due(due) }
 }
 
 // A cow is known by her file's name, without its folder or its extension.

@@ -858,6 +858,105 @@ test "advice is about her last listed run, and comes last" with scenarios {
   })
 }
 
+test "a due cow only moves if she showed no sign of heat" with scenarios {
+  with_tool(() => {
+    write_two_runs()
+    expect run_with_diary("", "2027-01-02 07:59", "a/0412.bin").exit_code == 0
+
+    for cow in ["0230", "0555", "Old Bess"] { write_file("c/{cow}.bin", standing(9)) }
+    text = """
+      2026-12-15 served 0412
+      2026-12-08 served 0230
+      2026-12-12 served 0555
+      2027-01-02 in-calf 0555
+      2026-12-09 served Old Bess
+      2026-11-18 served Old Bess
+      """
+    rest = "--rise 1000 b/0412.bin c/0230.bin c/0555.bin 'c/Old Bess.bin'"
+    stdout = """
+      Likely in heat: 0 cows
+      Not yet assessable: 3 cows
+        0230      0 of 1 baseline days
+        0555      0 of 1 baseline days
+        Old Bess  0 of 1 baseline days
+                  due in heat, 24 days after 2026-12-09
+      Due in heat: 1 cow
+        0412      3 hours assessed up to 2027-01-02 14:00, 900 steps an hour against her usual 210
+                  due in heat, 18 days after 2026-12-15
+
+      """
+    expect run_with_diary(text, "2027-01-02 17:00", rest) == CommandResult { stdout }
+
+    for first in [11, 35] {
+      write_file("c/7.bin", january([first, first + 1, first + 2], 70))
+      result = run_with_diary(text, "2027-01-02 17:00", "{rest} c/7.bin")
+      expect result.stdout.starts_with("{stdout}No sign of heat: 1 cow\n  7 ") == (first == 35)
+    }
+  })
+}
+
+test "a cow with no file can be due, and a flagged one can't" with scenarios {
+  with_tool(() => {
+    write_two_runs()
+    expect run_with_diary("", "2027-01-02 07:59", "a/0412.bin").exit_code == 0
+
+    text = "2026-09-01 calved 0412\n2026-12-12 served 412\n"
+    late =
+      flagged_report("2027-01-02 11:00 to 14:00", "too late to inseminate since 2027-01-02 20:00")
+    missing = "Not assessed: 1 cow\n  412   no file was given\n"
+    expect run_with_diary(text, "2027-01-02 20:00", "b/0412.bin") == CommandResult {
+      exit_code: 1,
+      stdout: "{late}{missing}        due in heat, 21 days after 2026-12-12\n",
+      stderr: "collar: no file was given for cow 412\n",
+    }
+
+    expect run_with_diary(text, "2027-01-23 06:00", "b/0412.bin").stdout == late + missing
+  })
+}
+
+test "a saved heat makes her due, but only with a readable file and a usable history"
+    with scenarios {
+  (file, detail, due) = each(
+    (
+      "c/0412.bin",
+      "Not yet assessable: 1 cow\n  0412  0 of 1 baseline days",
+      "21 days after 2027-01-02",
+    ),
+    (
+      "empty/0412.bin",
+      "Not assessed: 1 cow\n  0412  too few hours were recorded",
+      "21 days after 2027-01-02",
+    ),
+    (
+      "lost/0412.bin",
+      "Not assessed: 1 cow\n  0412  her file can't be read",
+      "22 days after 2027-01-01",
+    ),
+    (
+      "b/0412.bin",
+      "Not assessed: 1 cow\n  0412  her history can't be updated",
+      "22 days after 2027-01-01",
+    ),
+  )
+
+  with_tool(() => {
+    write_two_runs()
+    write_file("c/0412.bin", standing(9))
+    write_file("empty/0412.bin", "")
+    expect run_with_diary("", "2027-01-02 07:59", "a/0412.bin").exit_code == 0
+    if file == "b/0412.bin" { write_file("herd/0412.history", "junk") }
+
+    result =
+      run_with_diary("2026-12-12 served 0412\n2027-01-01 served 0412", "2027-01-23 06:00", file)
+    expect result.stdout == "Likely in heat: 0 cows\n{detail}\n        due in heat, {due}\n"
+    expect result.exit_code == if file == "c/0412.bin" { 0 } else { 1 }
+
+    // Without a diary, nobody is due.
+    expect run_command("--history herd --min-days 1 --now '2027-01-23 06:00' {file}").stdout
+      == "Likely in heat: 0 cows\n{detail}\n"
+  })
+}
+
 // Leaves a cow with a history, and two more downloads that aren't in it yet.
 fn prepare_downloads() {
   for day, folder in ["mon", "tue", "wed"] {

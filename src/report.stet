@@ -3,7 +3,7 @@ import printf
 import time
 import zone { Zone }
 import ./activity { Hour, start_of }
-import ./breeding { Advice }
+import ./breeding { Advice, Due }
 import ./diary { Day }
 import ./heat { Policy, Verdict }
 import ./history { History }
@@ -16,13 +16,14 @@ table Section  | title: Str {
   watch        | "Worth watching"
   not_assessed | "Not assessed"
   not_yet      | "Not yet assessable"
+  due          | "Due in heat"
   no_sign      | "No sign of heat"
 }
 
 // What the report says of one cow.
 pub type Entry { pub readonly cow: Text, section: Section, details: List<Text> }
 
-pub spec fn Entry.is_cleared(self) -> Bool { @section is :no_sign }
+pub spec fn Entry.is_cleared(self) -> Bool { @section is :due | :no_sign }
 
 pub fn Entry.of_verdict(
   history: History,
@@ -38,6 +39,7 @@ pub fn Entry.of_verdict(
   claim (result.section is :watch) == (verdict is :worth_watching(_))
   claim (result.section is :not_yet) == (verdict is :not_yet_assessable(_))
   claim (result.section is :no_sign) == (verdict is :no_sign(_) and still.is_empty())
+  claim result.section is not :due
 
   cow = history.cow
   var entry = match verdict {
@@ -102,6 +104,11 @@ pub fn Entry.add_advice(edit self, advice: Advice, local: Zone) {
     :inseminate_now(until) => "inseminate now, until {local.format(date_and_time, until)}"
     :inseminate_later(from, until) => "inseminate {times_between(from, until, local)}"
   })
+}
+
+pub fn Entry.add_due(edit self, due: Due) {
+  @add_note("due in heat, {due.days} days after {date_of(due.since)}")
+  if @section is :no_sign { @section = :due }
 }
 
 fn date_of(day: Day) -> time.Date { time.Date.from_day_number(day) }
