@@ -6,7 +6,7 @@ import server/scenarios {
 }
 import ./activity { hour_ms }
 import ./collars { download, midnight, minute, record, standing, upright }
-import ./model { Cow, Rules, Walk }
+import ./model { Cow, Note, Plan, Rules, Walk }
 
 fn with_tool(scene: fn()) { scenarios.run(main, autostart: false, scene) }
 
@@ -1024,6 +1024,68 @@ test "the command agrees with a plain model of it" (seed: Int) with scenarios {
         exit_code: if stderr.is_empty() { 0 } else { 1 },
         stdout: model.report_on(herd, rules),
         stderr,
+      }
+    }
+  })
+}
+
+// A diary for cows a and b, whose dates are near those at which the rules turn.
+fn random_plan(edit rng: random.Rng, latest_hour: Int) -> Plan {
+  now = latest_hour
+    - 8
+    + rng.below(16)
+    + if rng.below(2) == 0 { 24 * (17 + rng.below(9)) } else { 0 }
+  wait = [0, 20, 50][rng.below(3)]
+  notes = List.filled_by(rng.below(7), _ => Note {
+    day: now / 24 - [0, 0, 17, 22, 49, 90][rng.below(6)] - rng.below(3),
+    event: ["calved", "calved", "served", "served", "served", "in-calf", "empty"][rng.below(7)],
+    cow: ["a", "a", "b"][rng.below(3)],
+  })
+
+  Plan { notes, wait, now }
+}
+
+// Cow a has two quiet days, and then runs of busy hours with pauses of about six, in downloads
+// that may come out of order. Cow b never has a file.
+test "with a diary the command agrees with the model, and saves what it would without" (seed: Int)
+    with scenarios {
+  var rng = random.new(seed)
+  rules = Rules { window: 10, min_days: 2, rise: 100 }
+  var busy = List<Int>(), next = 48 + rng.below(12)
+  while next < 80 {
+    length = 1 + rng.below(4)
+    busy.extend(List.filled_by(length, index => next + index))
+    next += length + [1, 5, 6, 7][rng.below(4)]
+  }
+
+  firsts = if rng.below(4) == 0 { [0, 72, 48, 60] } else { [0, 48, 60, 72] }
+  with_tool(() => {
+    var cow = Cow { name: "a" }
+    for first in firsts {
+      count = if first == 0 { 48 } else { 12 }
+      walks = List
+        .filled_by(count, index => first + index)
+        .map(hour => Walk { hour, minutes: 20, steps: if busy.has(hour) { 90 } else { 9 } })
+      write_file("a.bin", model.file_of(walks))
+      cow.read(walks)
+      expect run_command("--history plain --min-days 2 a.bin").exit_code == 0
+
+      for _ in 0..3 {
+        plan = random_plan(edit rng, first + count)
+        var herd: List<Cow> = [cow]
+        if plan.notes.any(note => note.cow == "b") { herd.push(Cow { name: "b", has_file: false }) }
+
+        var written = plan.notes + plan.notes.first_items(rng.below(3))
+        rng.shuffle(edit written)
+        write_file("diary.txt", model.diary_of(written))
+        expect run_command("--history herd --min-days 2 --diary diary.txt {plan.options()} a.bin")
+          == CommandResult {
+            exit_code: herd.size - 1,
+            stdout: model.report_on(herd, rules, plan),
+            stderr: herd.map(member => member.problems()).join(""),
+          }
+
+        expect read_file_bytes("herd/a.history") == read_file_bytes("plain/a.history")
       }
     }
   })

@@ -1,5 +1,6 @@
 // A slow, plain version of the whole command, written from README.md and NOTES.md. It shares no
 // code with the program. Its hours are counted from the midnight that starts 2027-01-07.
+import time
 import ./collars { midnight, record, upright }
 
 // An unbroken recording from the start of an hour.
@@ -29,6 +30,7 @@ pub data Cow {
   hours: List<Int> = [],
   still: List<List<Int>> = [],
   skipped: Int = 0,
+  has_file: Bool = true,
 }
 
 // Reads a download that has one walk in each of its hours, though it may give that more than once.
@@ -96,7 +98,7 @@ fn Cow.pace_text(self, hours: [Int], rules: Rules) -> Text {
   "{rate} steps an hour against her usual {paces.sum(pace => pace.1) / paces.size}"
 }
 
-fn date(hour: Int) -> Text { "2027-01-{(7 + hour / 24).zero_pad(2)}" }
+fn date(hour: Int) -> Text { "{time.date(Moment.from_ms(midnight) + 1h * hour)}" }
 fn clock(hour: Int) -> Text { "{(hour % 24).zero_pad(2)}:00" }
 
 fn times(run: [Int]) -> Text {
@@ -105,11 +107,18 @@ fn times(run: [Int]) -> Text {
   "{date(start)} {clock(start)} to {until}"
 }
 
+fn Cow.long_runs(self, rules: Rules) -> List<List<Int>> {
+  runs(all_hours().filter(hour => @is_raised(hour, rules))).filter(run => run.size >= 3)
+}
+
+fn Cow.listed_runs(self, rules: Rules) -> List<List<Int>> {
+  @long_runs(rules).filter(run => run.any(hour => @hours.has(hour)))
+}
+
 // Her section's title, and her verdict's lines in it.
 fn Cow.verdict(self, rules: Rules) -> (Text, List<Text>) {
-  spells = runs(all_hours().filter(hour => @is_raised(hour, rules)))
-    .filter(run => run.size >= 3 and run.any(hour => @hours.has(hour)))
-    .map(run => "{times(run)}, {@pace_text(run, rules)}")
+  if not @has_file { return ("Not assessed", ["no file was given"]) }
+  spells = @listed_runs(rules).map(run => "{times(run)}, {@pace_text(run, rules)}")
   if not spells.is_empty() { return ("Likely in heat", spells) }
   if @baseline_days(rules) is some(days) and days < rules.min_days {
     return ("Not yet assessable", ["{days} of {rules.min_days} baseline days"])
@@ -144,8 +153,80 @@ fn Cow.lines(self, rules: Rules) -> List<Text> {
   lines
 }
 
+// A line of the diary. Its day is counted from 2027-01-07.
+pub data Note { day: Int, event: Text, cow: Text }
+
+pub fn diary_of(notes: [Note]) -> Text {
+  notes.map(note => "{date(24 * note.day)} {note.event} {note.cow}\n").join("")
+}
+
+// The diary, the days to wait, and the hour that it is now.
+pub data Plan { notes: List<Note>, wait: Int, now: Int }
+
+pub fn Plan.options(self) -> Text { "--wait {@wait} --now '{date(@now)} {clock(@now)}'" }
+
+fn Plan.days_of(self, cow: Cow, event: Str) -> List<Int> {
+  @notes.filter(note => note.cow == cow.name and note.event == event).map(note => note.day)
+}
+
+fn Plan.is_in_calf(self, cow: Cow) -> Bool {
+  ends = @days_of(cow, "calved") + @days_of(cow, "empty")
+  @days_of(cow, "in-calf").any(day => not ends.any(end => end > day))
+}
+
+// The hours of each of her heats, earliest first.
+fn Cow.heats(self, rules: Rules) -> List<List<Int>> {
+  var heats = List<List<Int>>(), previous_end = -99
+  for run in @long_runs(rules) {
+    if run[0] - previous_end > 6 { heats.push([]) }
+    heats[heats.size - 1].extend(run)
+    previous_end = run[0] + run.size
+  }
+
+  heats
+}
+
+fn Plan.advice(self, cow: Cow, began: Int) -> Text {
+  if not @notes.any(note => note.cow == cow.name) { return "no advice: she isn't in the diary" }
+  if @is_in_calf(cow) { return "don't inseminate: in calf, have her checked" }
+  if @days_of(cow, "calved").max() is some(day) and began / 24 < day + @wait {
+    return "don't inseminate: calved {date(24 * day)}"
+  }
+
+  if @days_of(cow, "served").max() is some(day) and day >= began / 24 {
+    return "already served {date(24 * day)}"
+  }
+
+  end = "{date(began + 18)} {clock(began + 18)}"
+  if @now >= began + 18 { return "too late to inseminate since {end}" }
+  if @now >= began + 6 { return "inseminate now, until {end}" }
+  "inseminate {times(List.filled_by(12, index => began + 6 + index))}"
+}
+
+// Her advice or due line.
+fn Plan.last_line(self, cow: Cow, rules: Rules) -> Text? {
+  heats = if cow.has_file { cow.heats(rules) } else { [] }
+  if cow.has_file and cow.listed_runs(rules).last() is some(run) {
+    hours = heats.first_where(heat => heat.has(run[0])) else panic("each run is in a heat")
+    return @advice(cow, hours[0])
+  }
+
+  today = @now / 24
+  since = try (@days_of(cow, "served") + heats.map(hours => hours[0] / 24)).max()
+  is_waiting = @days_of(cow, "calved").any(day => today < day + @wait)
+  if @is_in_calf(cow) or is_waiting or not 18 <= today - since <= 24 { return none }
+  "due in heat, {today - since} days after {date(24 * since)}"
+}
+
+fn Cow.title(self, rules: Rules, plan: Plan?) -> Text {
+  title = @verdict(rules).0
+  is_due = title == "No sign of heat" and plan?.last_line(self, rules) is not none
+  if is_due { "Due in heat" } else { title }
+}
+
 // What standard error says of her latest download.
 pub fn Cow.problems(self) -> Text {
+  if not @has_file { return "collar: no file was given for cow {@name}\n" }
   var problems = List<Text>()
   if @skipped > 0 {
     problems.push("skipped {@skipped.with_commas()} records with a repeated or earlier time")
@@ -157,16 +238,19 @@ pub fn Cow.problems(self) -> Text {
 }
 
 // The report on the latest downloads, for cows that are in order and have one-letter names.
-pub fn report_on(herd: [Cow], rules: Rules) -> Text {
+pub fn report_on(herd: [Cow], rules: Rules, plan: Plan? = none) -> Text {
   var report = ""
   for title in [
-    "Likely in heat", "Worth watching", "Not assessed", "Not yet assessable", "No sign of heat",
+    "Likely in heat", "Worth watching", "Not assessed", "Not yet assessable", "Due in heat",
+    "No sign of heat",
   ] {
-    cows = herd.filter(cow => cow.verdict(rules).0 == title)
+    cows = herd.filter(cow => cow.title(rules, plan) == title)
     if cows.is_empty() and title != "Likely in heat" { continue }
     report.add("{title}: {cows.size} {if cows.size == 1 { "cow" } else { "cows" }}\n")
     for cow in cows {
-      for index, line in cow.lines(rules) {
+      var lines = cow.lines(rules)
+      if plan?.last_line(cow, rules) is some(line) { lines.push(line) }
+      for index, line in lines {
         report.add("  {if index == 0 { cow.name } else { " " }}  {line}\n")
       }
     }
