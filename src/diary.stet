@@ -51,10 +51,21 @@ fn read_line(raw: [u8], today: Day) -> Reading {
   :sound(Line { day: date.day_number(), event, cow })
 }
 
-// Returns the events in a diary's file, or fails with its first bad line.
-pub fn parse(file: [u8], today: Day) -> List<Line> {
+fn parse_lines(raws: [[u8]], today: Day) -> List<Line> {
+  claim succeeds == every raw in raws { read_line(raw, today) is not :bad(_) }
+
+  // No event is lost, and none is made up.
+  claim if succeeds {
+    (every raw in raws {
+      if read_line(raw, today) is :sound(line) { result.has(line) }
+    })
+      and every line in result {
+        any raw in raws { read_line(raw, today) == :sound(line) }
+      }
+  }
+
   var lines = List<Line>()
-  for index, raw in (file.strip_prefix("\u{feff}") else file).split('\n').list() {
+  for index, raw in raws {
     match read_line(raw, today) {
       :ignored => {}
       :sound(line) => lines.push(line)
@@ -63,6 +74,11 @@ pub fn parse(file: [u8], today: Day) -> List<Line> {
   }
 
   lines
+}
+
+// Returns the events in a diary's file, or fails with its first bad line.
+pub fn parse(file: [u8], today: Day) -> List<Line> {
+  parse_lines((file.strip_prefix("\u{feff}") else file).split('\n').list(), today)
 }
 
 // The date of a cow's latest line of each event, which is all that the rules ask of the diary.
@@ -84,11 +100,31 @@ fn Latest.add(edit self, event: Event, day: Day) {
   }
 }
 
+// Whether this is the latest date of her lines of the event, or none if she has no such line.
+spec fn is_latest(found: Day?, lines: [Line], cow: Text, event: Event) -> Bool {
+  (if found is some(day) { lines.has(Line { day, event, cow }) }) and every line in lines {
+    if line.cow == cow and line.event == event { found is some(day) and line.day <= day }
+  }
+}
+
+// Whether this is what the lines say of the cow, or none if they don't name her.
+pub spec fn sums_up(found: Latest?, lines: [Line], cow: Text) -> Bool {
+  (found is not none) == (any line in lines { line.cow == cow })
+    and is_latest(found?.calved, lines, cow, :calved)
+    and is_latest(found?.served, lines, cow, :served)
+    and is_latest(found?.in_calf, lines, cow, :in_calf)
+    and is_latest(found?.empty, lines, cow, :empty)
+}
+
 pub type Diary { by_cow: Map<Text, Latest> }
 
 pub fn Diary.of(lines: [Line]) -> Diary {
+  claim every cow: Text { sums_up(result.latest(cow), lines, cow) }
+
   var by_cow = Map<Text, Latest>()
-  for line in lines {
+  for index, line in lines {
+    invariant every cow: Text { sums_up(by_cow.get(cow), lines[..index], cow) }
+
     by_cow.get_or_insert(line.cow, Latest {}).add(line.event, line.day)
   }
 
@@ -99,4 +135,21 @@ pub fn Diary.of(lines: [Line]) -> Diary {
 pub fn Diary.latest(self, cow: Str) -> Latest? { @by_cow.get(cow) }
 
 // They're in order of name, so that the order of the lines can't show.
-pub fn Diary.cows(self) -> List<Text> { @by_cow.keys().sorted() }
+pub fn Diary.cows(self) -> List<Text> {
+  claim result.is_sorted()
+  claim every cow: Text { result.has(cow) == (@latest(cow) is not none) }
+
+  @by_cow.keys().sorted()
+}
+
+// Reordering or repeating a sound diary's lines leaves it sound, and changes nothing that it says
+// of any cow.
+pub proof fn order_and_repeats_change_nothing(a: [[u8]], b: [[u8]], today: Day, cow: Text) {
+  require every raw in a { b.has(raw) }
+  require every raw in b { a.has(raw) }
+
+  claim if parse_lines(a, today) returns first {
+    parse_lines(b, today) returns second
+      and Diary.of(first).latest(cow) == Diary.of(second).latest(cow)
+  }
+}

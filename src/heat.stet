@@ -277,8 +277,53 @@ pub fn assess(history: History, hours: [Hour], policy: Policy) -> Verdict {
   if assessed.size < least_spell_hours { :too_little_recorded } else { :no_sign(assessed) }
 }
 
+// Whether one of the seven hours before this one is in a spell, so that at most six lie between.
+spec fn follows_a_spell(history: History, hour: Hour, policy: Policy) -> Bool {
+  any earlier in max(0, hour - 7)..hour { is_in_three_raised_hours(history, earlier, policy) }
+}
+
+// Whether `began` is in a spell that follows no other, and no long pause lies between it and
+// `hour`.
+spec fn is_start_of_heat(history: History, began: Hour, hour: Hour, policy: Policy) -> Bool {
+  began <= hour
+    and is_in_three_raised_hours(history, began, policy)
+    and not follows_a_spell(history, began, policy)
+    and every later in began + 1..=hour { follows_a_spell(history, later, policy) }
+}
+
+proof fn each_hour_of_a_spell_is_in_three(history: History, spell: Spell, policy: Policy) {
+  require is_spell(history, spell, policy)
+
+  claim every hour in spell.first..=spell.last {
+    is_in_three_raised_hours(history, hour, policy)
+  } by {
+    spec first = min(hour, spell.last - 2)
+    prove is_raised(history, first, policy)
+      and is_raised(history, first + 1, policy)
+      and is_raised(history, first + 2, policy)
+  }
+}
+
+// So each of its hours but the first follows a spell, and so do the seven after it.
+proof fn what_follows_a_spell(history: History, spell: Spell, hour: Hour, policy: Policy) {
+  require is_spell(history, spell, policy), hour <= spell.last + 7
+
+  claim is_in_three_raised_hours(history, spell.first, policy)
+  claim every later in spell.first + 1..=hour { follows_a_spell(history, later, policy) } by {
+    each_hour_of_a_spell_is_in_three(history, spell, policy)
+    prove is_in_three_raised_hours(history, min(later - 1, spell.last), policy)
+  }
+
+  each_hour_of_a_spell_is_in_three(history, spell, policy)
+}
+
 // Returns a spell that this hour follows after a short pause or none, if there is one.
 fn spell_shortly_before(history: History, hour: Hour, policy: Policy) -> Spell? {
+  claim (result is not none) == follows_a_spell(history, hour, policy)
+  claim if result is some(spell) {
+    is_spell(history, spell, policy) and spell.first < hour <= spell.last + 7
+  }
+
   for earlier in max(0, hour - 1 - longest_pause_hours)..hour {
     if spell_around(history, earlier, policy) is some(spell) { return spell }
   }
@@ -288,27 +333,81 @@ fn spell_shortly_before(history: History, hour: Hour, policy: Policy) -> Spell? 
 
 // Returns the first hour of the heat that the spell is part of.
 fn start_of_heat(history: History, spell: Spell, policy: Policy) -> Hour {
+  proved require is_spell(history, spell, policy)
+
+  claim is_start_of_heat(history, result, spell.last, policy)
+
+  proof what_follows_a_spell(history, spell, spell.last, policy)
   var began = spell.first
-  while spell_shortly_before(history, began, policy) is some(earlier) { began = earlier.first }
+  while spell_shortly_before(history, began, policy) is some(earlier) {
+    invariant began <= spell.first and is_in_three_raised_hours(history, began, policy)
+    invariant every later in began + 1..=spell.last { follows_a_spell(history, later, policy) }
+
+    proof what_follows_a_spell(history, earlier, began, policy)
+    began = earlier.first
+  }
+
   began
 }
 
-// Returns the first hour of the latest heat in her whole history.
-fn start_of_latest_heat(history: History, policy: Policy) -> Hour? {
-  hours = history.hours.keys().sorted()
-  for _, hour in reverse hours {
-    if spell_around(history, hour, policy) is some(spell) {
-      return start_of_heat(history, spell, policy)
+fn latest_spell(history: History, policy: Policy) -> Spell? {
+  claim if result is some(spell) { is_spell(history, spell, policy) }
+  claim every hour: Hour {
+    if is_in_three_raised_hours(history, hour, policy) {
+      result is some(spell) and hour <= spell.last
     }
+  }
+
+  hours = history.hours.keys().sorted()
+  prove every hour: Hour {
+    if is_in_three_raised_hours(history, hour, policy) { hours.has(hour) }
+  }
+
+  for index, hour in reverse hours {
+    invariant every later in hours[index..] { not is_in_three_raised_hours(history, later, policy) }
+
+    if spell_around(history, hour, policy) is some(spell) { return spell }
   }
 
   none
 }
 
+// Whether her latest heat began with this hour, or she has had none.
+spec fn is_latest_heat(history: History, found: Hour?, policy: Policy) -> Bool {
+  (if found is some(began) { is_start_of_heat(history, began, began, policy) })
+    and every hour: Hour {
+      if is_in_three_raised_hours(history, hour, policy) {
+        found is some(began) and (hour <= began or is_start_of_heat(history, began, hour, policy))
+      }
+    }
+}
+
+// Returns the first hour of the latest heat in her whole history.
+fn start_of_latest_heat(history: History, policy: Policy) -> Hour? {
+  claim is_latest_heat(history, result, policy)
+
+  start_of_heat(history, try latest_spell(history, policy), policy)
+}
+
 // The heat that her breeding goes by: her last listed spell's if she's flagged, or else her latest.
 pub type Heat = flagged(began: Hour) | latest(began: Hour)
 
+pub spec fn Verdict.has_real_spells(self, history: History, policy: Policy) -> Bool {
+  if self is :in_heat(spells) {
+    spells.size > 0 and every spell in spells { is_spell(history, spell, policy) }
+  }
+}
+
 pub fn heat_of(history: History, verdict: Verdict, policy: Policy) -> Heat? {
+  proved require verdict.has_real_spells(history, policy)
+
+  claim match result {
+    some(:flagged(began)) => verdict is :in_heat(spells)
+      and is_start_of_heat(history, began, spells[spells.size - 1].last, policy)
+    some(:latest(began)) => verdict is not :in_heat(_) and is_latest_heat(history, began, policy)
+    none => verdict is not :in_heat(_) and is_latest_heat(history, none, policy)
+  }
+
   :in_heat(spells) = verdict else return :latest(try start_of_latest_heat(history, policy))
   last = spells.last() else panic("she's only flagged for some spell")
   :flagged(start_of_heat(history, last, policy))

@@ -21,6 +21,9 @@ import ./stillness { is_in_still_stretch }
 claim never uses files except [io.read, io.make_folders, io.update, zone.local, system.time_zone]
 claim never uses io.update except [save_download]
 
+// Advice reaches the report in just one way.
+claim never uses Entry.add_advice except [Outcome.add_breeding_line]
+
 // Reads a day's collar files, and reports which cows look to be coming into heat.
 data Options {
   files: Files,         // one for each cow, named after her, as in 0412.bin
@@ -52,6 +55,15 @@ data Outcome { entry: Entry, problems: List<Text>, heat: Heat? = none }
 
 // Ends her entry with the line that the diary calls for, if any.
 fn Outcome.add_breeding_line(edit self, breeding: Breeding) {
+  claim @entry.only_adds_to(old @entry) and @problems == old @problems
+
+  // Advice is only for a flagged cow, and is about her own heat. Only the others can be due.
+  claim before Entry.add_advice(_, advice, _) {
+    old @heat is some(:flagged(began)) and advice == breeding.advice(old @entry.cow, began)
+  }
+
+  claim if old @heat is some(:flagged(_)) { Entry.add_advice called and Entry.add_due never called }
+
   latest_heat: Hour? = match @heat {
     some(:flagged(began)) => {
       @entry.add_advice(breeding.advice(@entry.cow, began), breeding.local)
@@ -189,6 +201,16 @@ fn assess_cow(
       and every hour: Hour { not is_in_still_stretch(measured.hours, hour) }
   }
 
+  // Her heat is found in that history, and is only a flagged one if she's flagged.
+  claim before heat.heat_of(searched, given, rules) {
+    rules == policy
+      and last heat.assess(judged, _, _) returned verdict
+      and identical(searched, judged)
+      and given == verdict
+  }
+
+  claim (result.heat is some(:flagged(_))) == (finds_heat and result.entry.is_flagged())
+
   cow = cow_of(file.text())
   download = activity.measure(io.read(file.path())) catch e {
     return Outcome {
@@ -246,6 +268,15 @@ fn main() -> u8 {
         and rules.rise_percent == given.rise
     }
   }
+
+  // If there's a diary, nothing is made or saved until it has been found sound.
+  claim before io.make_folders(_, _) {
+    every cli.read<Options>(_, _, _, _, _) returned given {
+      given.diary is none or diary.parse returned _
+    }
+  }
+
+  claim before assess_cow(_, _, _, _, _) { io.make_folders called }
 
   options = cli.read<Options>("collar") catch e { return cli.report(e) }
   if repeated_cow(options.files) is some(cow) {

@@ -25,6 +25,16 @@ pub type Entry { pub readonly cow: Text, section: Section, details: List<Text> }
 
 pub spec fn Entry.is_cleared(self) -> Bool { @section is :due | :no_sign }
 
+pub spec fn Entry.is_flagged(self) -> Bool { @section is :in_heat }
+
+// Whether this is the earlier entry with at most a line added, and at most a move to "Due in heat".
+pub spec fn Entry.only_adds_to(self, earlier: Entry) -> Bool {
+  @cow == earlier.cow
+    and (@section == earlier.section or (earlier.section is :no_sign and @section is :due))
+    and earlier.details.size <= @details.size <= earlier.details.size + 1
+    and @details[..earlier.details.size] == earlier.details
+}
+
 pub fn Entry.of_verdict(
   history: History,
   verdict: Verdict,
