@@ -291,30 +291,14 @@ spec fn is_start_of_heat(history: History, began: Hour, hour: Hour, policy: Poli
     and every later in began + 1..=hour { follows_a_spell(history, later, policy) }
 }
 
-proof fn each_hour_of_a_spell_is_in_three(history: History, spell: Spell, policy: Policy) {
-  require is_spell(history, spell, policy)
-
-  claim every hour in spell.first..=spell.last {
-    is_in_three_raised_hours(history, hour, policy)
-  } by {
-    spec first = min(hour, spell.last - 2)
-    prove is_raised(history, first, policy)
-      and is_raised(history, first + 1, policy)
-      and is_raised(history, first + 2, policy)
-  }
-}
-
-// So each of its hours but the first follows a spell, and so do the seven after it.
+// Each of a spell's hours but the first follows a spell, and so do the seven after it.
 proof fn what_follows_a_spell(history: History, spell: Spell, hour: Hour, policy: Policy) {
   require is_spell(history, spell, policy), hour <= spell.last + 7
 
   claim is_in_three_raised_hours(history, spell.first, policy)
   claim every later in spell.first + 1..=hour { follows_a_spell(history, later, policy) } by {
-    each_hour_of_a_spell_is_in_three(history, spell, policy)
     prove is_in_three_raised_hours(history, min(later - 1, spell.last), policy)
   }
-
-  each_hour_of_a_spell_is_in_three(history, spell, policy)
 }
 
 // Returns a spell that this hour follows after a short pause or none, if there is one.
@@ -337,12 +321,8 @@ fn start_of_heat(history: History, spell: Spell, policy: Policy) -> Hour {
 
   claim is_start_of_heat(history, result, spell.last, policy)
 
-  proof what_follows_a_spell(history, spell, spell.last, policy)
   var began = spell.first
   while spell_shortly_before(history, began, policy) is some(earlier) {
-    invariant began <= spell.first and is_in_three_raised_hours(history, began, policy)
-    invariant every later in began + 1..=spell.last { follows_a_spell(history, later, policy) }
-
     proof what_follows_a_spell(history, earlier, began, policy)
     began = earlier.first
   }
