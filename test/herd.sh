@@ -29,10 +29,28 @@ diff - err <<'END'
 collar: downloads/2027-01-08/0555.bin: reading ended at byte offset 12095986: the record's length is 9, not 14
 END
 
+# The README's diary, which leaves her history as it was.
+cat > diary.txt <<'END'
+2026-10-30 calved 0412
+2026-12-18 served 0412
+2026-12-19 served 0230
+END
+cp herd/0412.history before
+"$PROGRAM" --history herd --diary diary.txt --now '2027-01-08 14:00' \
+  downloads/2027-01-08/0230.bin downloads/2027-01-08/0412.bin > out
+diff - out <<'END'
+Likely in heat: 1 cow
+  0412  2027-01-08 02:00 to 10:00, 1042 steps an hour against her usual 223
+        inseminate now, until 2027-01-08 20:00
+Due in heat: 1 cow
+  0230  24 hours assessed up to 2027-01-09 00:00, 581 steps an hour against her usual 565
+        due in heat, 20 days after 2026-12-19
+END
+cmp before herd/0412.history
+
 # A day that a file has twice leaves her history as it was.
 mkdir twice
 cat downloads/2027-01-08/0412.bin downloads/2027-01-08/0412.bin > twice/0412.bin
-cp herd/0412.history before
 code=0
 "$PROGRAM" --history herd twice/0412.bin > out 2> err || code=$?
 test "$code" = 1
@@ -44,3 +62,12 @@ mkdir large
 for cow in $(seq 500); do ln downloads/2027-01-08/0412.bin "large/$cow.bin"; done
 "$PROGRAM" --history large-herd large/*.bin > out
 grep -qx 'Not yet assessable: 500 cows' out
+
+# A diary of a million lines, for 50,000 cows of which those 500 have a file.
+awk 'BEGIN { for (i = 0; i < 1000000; i++) printf "%d-12-18 served %d\n", 2026 - int(i / 50000), i % 50000 + 1 }' > diary.txt
+code=0
+"$PROGRAM" --history large-herd --diary diary.txt --now '2027-01-08 14:00' large/*.bin > out 2> err || code=$?
+test "$code" = 1
+grep -qx 'Not assessed: 49,500 cows' out
+test "$(grep -c 'due in heat, 21 days after 2026-12-18$' out)" = 50000
+test "$(grep -c 'no file was given' err)" = 49500
