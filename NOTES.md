@@ -1,8 +1,7 @@
 # Notes
 
 ## Open questions
-- **Should a heat that's dated after now count?** It does, since a heat is any run among her saved hours. So if a collar's clock runs ahead, she can be given a time in the future, even while she's waiting today, though never for a heat that began while she was waiting. And while her latest heat is in the future, she's never due.
-- **Should a service that's later than an `in-calf` line end it?** It doesn't, since only `calved` and `empty` do. So if she loses the calf and is served again without an `empty` line, she's still in calf: she's never due, and never to be inseminated.
+- **Should 412.bin and 0412.bin in one run be refused, as two files for one cow?** They aren't, since nothing may change without a diary, and a diary may not change what's saved (rule 11). Each has its own entry and history, and every diary line for that number counts for both. So if they're really two cows, one's `empty` line can end the other's "in calf", and one of them needs another name.
 
 ## Rules that must always hold
 1. A step counts only when the motion rises above the high threshold after it last fell below the low one, so noise near one threshold never counts twice.
@@ -17,6 +16,8 @@
 10. I'm only ever told to inseminate a flagged cow that's in the diary, and never if she's in calf, waiting, already served for that heat, or past her time.
 11. A sound diary never changes who is flagged, her hours, or what's saved.
 12. Reordering or repeating a sound diary's lines never changes the report.
+13. A diary line that's about a numbered cow counts for her, with or without her leading zeros.
+14. Names that differ in anything but leading zeros are never taken for the same cow.
 
 ## Other rules
 - The motion signal is the upward part of the acceleration that's left without gravity. The filter's time constant is 2 s, and the thresholds are 0.05 g and 0.15 g. They aren't options, since counts made with different ones can't be compared.
@@ -37,15 +38,17 @@
 - A line under "No sign of heat" says when the latest assessed hour ended. Three assessed hours are enough to clear her.
 - If a download has no recorded time outside still stretches, or if the cow has a baseline but is neither flagged nor worth watching and fewer than three hours can be assessed, she's listed as "Not assessed". A cow with no file is only listed if she's in the diary.
 - Where two downloads share an hour, the one that recorded more of it is kept, or on a tie the one that was read last.
-- Two files for one cow in the same run are refused. Names are matched exactly, after dropping the folder and the last extension.
+- Two files for one cow in the same run are refused. Files are matched with each other and with histories by their exact names, zeros and all, after dropping the folder and the last extension.
 - A history is FOLDER/COW.history, and is never trimmed. One that's damaged or is another cow's is reported and left alone. Removing it starts her baseline again.
 - A history has a checksum. One that was saved without a checksum is accepted if it can be decoded, and gains one when it's next saved.
 - A diary line's date is written as 2026-12-18, and its event in lower case. One or more spaces separate the parts, and a tab doesn't. Spaces inside a name are kept. The white space that's ignored at either end includes Unicode's, such as a no-break space.
 - The diary is UTF-8, and may begin with a byte-order mark. A line that isn't UTF-8 is malformed, unless it's a comment. Lines end with LF or CR LF, and blank lines and comments are counted in a line's number.
 - A diary that's refused doesn't even make the history folder. One with no events is sound.
 - `--now` takes exactly the form "2027-01-08 14:00". It and `--wait` are checked even without `--diary`, and then change nothing.
-- A cow is in calf if her latest `in-calf` line has the same date as her latest `calved` or `empty`.
+- A cow is in calf if her latest `in-calf` line has the same date as her latest `calved` or `empty`. A later service doesn't end "in calf".
+- A heat that's dated after now counts. So if a collar's clock runs ahead, she can be given a time in the future, even while she's waiting today, and she's never due while her latest heat is in the future.
 - Heats are found afresh on each run, by its `--window`, `--min-days` and `--rise`. Only runs of three or more raised hours join up, so a stray raised hour neither starts a heat nor links two.
 - The 6 and 18 hours are hours that pass, even if the clocks change in them.
 - A cow that isn't in the diary can still be due, by her latest heat. A file that's empty or damaged is still a readable one, but a history that can't be updated isn't a usable one.
+- If the diary writes a cow with no file in several ways, she's called by the one that's first in order of name, so 0412 and not 412. Her first line can't decide it, because of rule 12.
 - On standard error, the cows with no file come after the messages about files, in order of name.
