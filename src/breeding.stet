@@ -76,7 +76,9 @@ pub fn Breeding.due(self, cow: Str, latest_heat: Hour?) -> Due? {
 
 // Whether she has a line of the event with this date or a later one.
 spec fn has_line_from(lines: [Line], cow: Text, event: Event, day: Int) -> Bool {
-  any line in lines { line.cow == cow and line.event == event and line.day >= day }
+  any line in lines {
+    line.is_about(cow) and line.event == event and line.day >= day
+  }
 }
 
 spec fn has_latest_on(lines: [Line], cow: Text, event: Event, day: Int) -> Bool {
@@ -85,7 +87,7 @@ spec fn has_latest_on(lines: [Line], cow: Text, event: Event, day: Int) -> Bool 
 
 spec fn carries_a_calf(lines: [Line], cow: Text) -> Bool {
   any line in lines {
-    line.cow == cow
+    line.is_about(cow)
       and line.event == :in_calf
       and not has_line_from(lines, cow, :calved, line.day + 1)
       and not has_line_from(lines, cow, :empty, line.day + 1)
@@ -104,7 +106,7 @@ pub proof fn advice_follows_the_rules(
   spec advice = breeding.advice(cow, first_hour)
   spec began = start_of(first_hour)
   spec day = day_of(began, breeding.local)
-  claim if not any line in lines { line.cow == cow } {
+  claim if not any line in lines { line.is_about(cow) } {
     advice is :not_in_diary
   } else if carries_a_calf(lines, cow) {
     advice is :in_calf
@@ -133,15 +135,15 @@ pub proof fn no_line_is_against_inseminating(
   require breeding.advice(cow, first_hour).is_to_inseminate()
 
   spec day = day_of(start_of(first_hour), breeding.local)
-  claim any line in lines { line.cow == cow }
+  claim any line in lines { line.is_about(cow) }
   claim breeding.now.ms() < (first_hour + 18) * 3_600_000
   claim every line in lines {
-    if line.cow == cow {
+    if line.is_about(cow) {
       match line.event {
         :calved => day - line.day >= breeding.wait
         :served => line.day < day
         :in_calf => any end in lines {
-          end.cow == cow and end.event is :calved | :empty and end.day > line.day
+          end.is_about(cow) and end.event is :calved | :empty and end.day > line.day
         }
         :empty => true
       }

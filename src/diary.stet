@@ -2,6 +2,7 @@
 import time
 import unicode
 import zone { Zone }
+import ./names { key_of }
 
 // A local date, as days since 1970.
 pub type Day = time.DayNumber
@@ -16,6 +17,8 @@ pub table Event | word: Str {
 }
 
 pub data Line { day: Day, event: Event, cow: Text }
+
+pub spec fn Line.is_about(self, cow: Text) -> Bool { key_of(@cow) == key_of(cow) }
 
 pub table Fault | message: Str {
   not_utf8      | "it isn't UTF-8"
@@ -102,44 +105,60 @@ fn Latest.add(edit self, event: Event, day: Day) {
 
 // Whether this is the latest date of her lines of the event, or none if she has no such line.
 spec fn is_latest(found: Day?, lines: [Line], cow: Text, event: Event) -> Bool {
-  (if found is some(day) { lines.has(Line { day, event, cow }) }) and every line in lines {
-    if line.cow == cow and line.event == event { found is some(day) and line.day <= day }
-  }
+  (if found is some(day) {
+    any line in lines {
+      line.is_about(cow) and line.event == event and line.day == day
+    }
+  })
+    and every line in lines {
+      if line.is_about(cow) and line.event == event { found is some(day) and line.day <= day }
+    }
 }
 
 // Whether this is what the lines say of the cow, or none if they don't name her.
 pub spec fn sums_up(found: Latest?, lines: [Line], cow: Text) -> Bool {
-  (found is not none) == (any line in lines { line.cow == cow })
+  (found is not none) == (any line in lines { line.is_about(cow) })
     and is_latest(found?.calved, lines, cow, :calved)
     and is_latest(found?.served, lines, cow, :served)
     and is_latest(found?.in_calf, lines, cow, :in_calf)
     and is_latest(found?.empty, lines, cow, :empty)
 }
 
-pub type Diary { by_cow: Map<Text, Latest> }
+// Of the ways that her lines write her name, this has the first in order of name, so that the order
+// of the lines can't show.
+data Cow { name: Text, latest: Latest }
+
+pub type Diary { by_key: Map<Text, Cow> }
 
 pub fn Diary.of(lines: [Line]) -> Diary {
   claim every cow: Text { sums_up(result.latest(cow), lines, cow) }
 
-  var by_cow = Map<Text, Latest>()
+  var by_key = Map<Text, Cow>()
   for index, line in lines {
-    invariant every cow: Text { sums_up(by_cow.get(cow), lines[..index], cow) }
+    invariant every cow: Text {
+      sums_up(by_key.get(key_of(cow))?.latest, lines[..index], cow)
+    }
 
-    by_cow.get_or_insert(line.cow, Latest {}).add(line.event, line.day)
+    edit known =
+      by_key.get_or_insert_by(key_of(line.cow), () => Cow { name: line.cow, latest: Latest {} })
+    if line.cow < known.name { known.name = line.cow }
+    known.latest.add(line.event, line.day)
   }
 
-  Diary { by_cow }
+  Diary { by_key }
 }
 
 // Returns none if she isn't in the diary.
-pub fn Diary.latest(self, cow: Str) -> Latest? { @by_cow.get(cow) }
+pub fn Diary.latest(self, cow: Str) -> Latest? { @by_key.get(key_of(cow))?.latest }
 
-// They're in order of name, so that the order of the lines can't show.
+// One name for each cow. They're in order of name, so that the order of the lines can't show.
 pub fn Diary.cows(self) -> List<Text> {
   claim result.is_sorted()
-  claim every cow: Text { result.has(cow) == (@latest(cow) is not none) }
+  claim every cow: Text {
+    (any name in result { key_of(name) == key_of(cow) }) == (@latest(cow) is not none)
+  }
 
-  @by_cow.keys().sorted()
+  @by_key.values().map(cow => cow.name).sorted()
 }
 
 // Reordering or repeating a sound diary's lines leaves it sound, and changes nothing that it says

@@ -57,7 +57,7 @@ test "any bytes are either read or refused" (file: List<u8>) {
 test "each cow has the latest date of each of her own events, whatever the order" {
   lines = parse(
     """
-      2026-12-18 served 412
+      2026-12-18 served 4120
       2027-01-07 served 0412
       2026-12-18 served 0412
       2027-01-01 calved 0412
@@ -65,8 +65,25 @@ test "each cow has the latest date of each of her own events, whatever the order
     today,
   )
   diary = Diary.of(each(lines, lines.reversed(), lines + lines))
-  expect diary.cows() == ["0412", "412"]
+  expect diary.cows() == ["0412", "4120"]
   expect diary.latest("0412") == Latest { calved: today - 6, served: today }
-  expect diary.latest("412") == Latest { served: today - 20 }
+  expect diary.latest("4120") == Latest { served: today - 20 }
   expect diary.latest("12") is none
+}
+
+test "a numbered cow's lines count together, under one name, whatever the order" {
+  lines = parse(
+    """
+      2026-12-18 served 412
+      2027-01-01 calved 00412
+      2027-01-07 served 0412
+      2027-01-02 empty 412
+      2027-01-03 empty 1
+      """,
+    today,
+  )
+  diary = Diary.of(each(lines, lines.reversed(), lines + lines))
+  expect diary.cows() == ["00412", "1"]
+  expect diary.latest(each("412", "0412", "000412"))
+    == Latest { calved: today - 6, served: today, empty: today - 5 }
 }

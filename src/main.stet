@@ -14,6 +14,7 @@ import ./breeding { Breeding, Wait }
 import ./diary { Diary }
 import ./heat { Heat, Percent, Policy }
 import ./history { History }
+import ./names { key_of }
 import ./report { Entry }
 import ./stillness { is_in_still_stretch }
 
@@ -248,8 +249,8 @@ fn assess_cow(
 
 // The outcomes for the diary's cows that have no file in this run.
 fn missing_cows(known: Diary, files: [cli.File]) -> List<Outcome> {
-  given = Set.of(files.map(file => cow_of(file.text())))
-  known.cows().filter(cow => not given.has(cow)).map(cow => Outcome {
+  given = Set.of(files.map(file => Text(key_of(cow_of(file.text())))))
+  known.cows().filter(cow => not given.has(key_of(cow))).map(cow => Outcome {
     entry: Entry.of_failure(cow, "no file was given"),
     problems: ["no file was given for cow {cow}"],
   })
