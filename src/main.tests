@@ -1175,8 +1175,8 @@ test "the command agrees with a plain model of it" (seed: Int) with scenarios {
   })
 }
 
-// A diary for cows a and b, whose dates are near those at which the rules turn.
-fn random_plan(edit rng: random.Rng, latest_hour: Int) -> Plan {
+// A diary for cows with these names, whose dates are near those at which the rules turn.
+fn random_plan(edit rng: random.Rng, latest_hour: Int, hers: [Str], others: [Str]) -> Plan {
   now = latest_hour
     - 8
     + rng.below(16)
@@ -1185,14 +1185,14 @@ fn random_plan(edit rng: random.Rng, latest_hour: Int) -> Plan {
   notes = List.filled_by(rng.below(7), _ => Note {
     day: now / 24 - [0, 0, 17, 22, 49, 90][rng.below(6)] - rng.below(3),
     event: ["calved", "calved", "served", "served", "served", "in-calf", "empty"][rng.below(7)],
-    cow: ["a", "a", "b"][rng.below(3)],
+    cow: if rng.below(3) < 2 { hers[rng.below(hers.size)] } else { others[rng.below(others.size)] },
   })
 
   Plan { notes, wait, now }
 }
 
-// Cow a has two quiet days, and then runs of busy hours with pauses of about six, in downloads
-// that may come out of order. Cow b never has a file.
+// One cow has two quiet days, and then runs of busy hours with pauses of about six, in downloads
+// that may come out of order. The others never have a file, and may have names much like hers.
 test "with a diary the command agrees with the model, and saves what it would without" (seed: Int)
     with scenarios {
   var rng = random.new(seed)
@@ -1204,34 +1204,43 @@ test "with a diary the command agrees with the model, and saves what it would wi
     next += length + [1, 5, 6, 7][rng.below(4)]
   }
 
+  spellings: List<(List<Str>, List<Str>)> = [
+    (["a"], ["b"]),
+    (["A07"], ["A7", "0A07"]),
+    (["412", "0412", "00412"], ["4120", "04120", "+412"]),
+    (["0", "00", "000"], ["10", "010", "0010"]),
+  ]
+  (hers, others) = spellings[rng.below(spellings.size)]
+  name = hers[rng.below(hers.size)]
   firsts = if rng.below(4) == 0 { [0, 72, 48, 60] } else { [0, 48, 60, 72] }
   with_tool(() => {
-    var cow = Cow { name: "a" }
+    var cow = Cow { name }
     for first in firsts {
       count = if first == 0 { 48 } else { 12 }
       walks = List
         .filled_by(count, index => first + index)
         .map(hour => Walk { hour, minutes: 20, steps: if busy.has(hour) { 90 } else { 9 } })
-      write_file("a.bin", model.file_of(walks))
+      write_file("{name}.bin", model.file_of(walks))
       cow.read(walks)
-      expect run_command("--history plain --min-days 2 a.bin").exit_code == 0
+      expect run_command("--history plain --min-days 2 {name}.bin").exit_code == 0
 
       for _ in 0..3 {
-        plan = random_plan(edit rng, first + count)
-        var herd: List<Cow> = [cow]
-        if plan.notes.any(note => note.cow == "b") { herd.push(Cow { name: "b", has_file: false }) }
+        plan = random_plan(edit rng, first + count, hers, others)
+        herd = plan.herd_with(cow)
 
         var written = plan.notes + plan.notes.first_items(rng.below(3))
         rng.shuffle(edit written)
         write_file("diary.txt", model.diary_of(written))
-        expect run_command("--history herd --min-days 2 --diary diary.txt {plan.options()} a.bin")
+        expect run_command(
+          "--history herd --min-days 2 --diary diary.txt {plan.options()} {name}.bin"
+        )
           == CommandResult {
-            exit_code: herd.size - 1,
+            exit_code: if herd.size > 1 { 1 } else { 0 },
             stdout: model.report_on(herd, rules, plan),
             stderr: herd.map(member => member.problems()).join(""),
           }
 
-        expect read_file_bytes("herd/a.history") == read_file_bytes("plain/a.history")
+        expect read_file_bytes("herd/{name}.history") == read_file_bytes("plain/{name}.history")
       }
     }
   })

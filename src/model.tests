@@ -165,8 +165,28 @@ pub data Plan { notes: List<Note>, wait: Int, now: Int }
 
 pub fn Plan.options(self) -> Text { "--wait {@wait} --now '{date(@now)} {clock(@now)}'" }
 
+// Two numbers are one cow's if they're the same once they're padded to one width.
+fn is_same_cow(a: Str, b: Str) -> Bool {
+  are_numbers = [a, b].all(name => name != "" and name.bytes.all(byte => "0123456789".has(byte)))
+  if are_numbers { a.pad_start(b.size, '0') == b.pad_start(a.size, '0') } else { a == b }
+}
+
+// The cow, and then the diary's other cows, which have no file, in order of name.
+pub fn Plan.herd_with(self, cow: Cow) -> List<Cow> {
+  var herd: List<Cow> = [cow]
+  for name in @notes.map(note => note.cow).sorted() {
+    if not herd.any(known => is_same_cow(known.name, name)) {
+      herd.push(Cow { name, has_file: false })
+    }
+  }
+
+  herd
+}
+
 fn Plan.days_of(self, cow: Cow, event: Str) -> List<Int> {
-  @notes.filter(note => note.cow == cow.name and note.event == event).map(note => note.day)
+  @notes
+    .filter(note => is_same_cow(note.cow, cow.name) and note.event == event)
+    .map(note => note.day)
 }
 
 fn Plan.is_in_calf(self, cow: Cow) -> Bool {
@@ -187,7 +207,10 @@ fn Cow.heats(self, rules: Rules) -> List<List<Int>> {
 }
 
 fn Plan.advice(self, cow: Cow, began: Int) -> Text {
-  if not @notes.any(note => note.cow == cow.name) { return "no advice: she isn't in the diary" }
+  if not @notes.any(note => is_same_cow(note.cow, cow.name)) {
+    return "no advice: she isn't in the diary"
+  }
+
   if @is_in_calf(cow) { return "don't inseminate: in calf, have her checked" }
   if @days_of(cow, "calved").max() is some(day) and began / 24 < day + @wait {
     return "don't inseminate: calved {date(24 * day)}"
@@ -237,21 +260,23 @@ pub fn Cow.problems(self) -> Text {
   problems.map(problem => "collar: {@name}.bin: {problem}\n").join("")
 }
 
-// The report on the latest downloads, for cows that are in order and have one-letter names.
+// The report on the latest downloads.
 pub fn report_on(herd: [Cow], rules: Rules, plan: Plan? = none) -> Text {
+  width = herd.map(cow => cow.name.size).max() else 0
   var report = ""
   for title in [
     "Likely in heat", "Worth watching", "Not assessed", "Not yet assessable", "Due in heat",
     "No sign of heat",
   ] {
-    cows = herd.filter(cow => cow.title(rules, plan) == title)
+    cows = herd.filter(cow => cow.title(rules, plan) == title).sorted_by(cow => cow.name[..])
     if cows.is_empty() and title != "Likely in heat" { continue }
     report.add("{title}: {cows.size} {if cows.size == 1 { "cow" } else { "cows" }}\n")
     for cow in cows {
       var lines = cow.lines(rules)
       if plan?.last_line(cow, rules) is some(line) { lines.push(line) }
       for index, line in lines {
-        report.add("  {if index == 0 { cow.name } else { " " }}  {line}\n")
+        label = if index == 0 { cow.name } else { "" }
+        report.add("  {label.pad_end(width)}  {line}\n")
       }
     }
   }
