@@ -124,20 +124,40 @@ pub spec fn sums_up(found: Latest?, lines: [Line], cow: Text) -> Bool {
     and is_latest(found?.empty, lines, cow, :empty)
 }
 
+// Whether this is the first in order of the names that her lines give her, or none if she has none.
+spec fn is_first_name(found: Text?, lines: [Line], cow: Text) -> Bool {
+  (if found is some(name) {
+    any line in lines { line.is_about(cow) and line.cow == name }
+  })
+    and every line in lines {
+      if line.is_about(cow) { found is some(name) and name <= line.cow }
+    }
+}
+
 // Of the ways that her lines write her name, this has the first in order of name, so that the order
 // of the lines can't show.
 data Cow { name: Text, latest: Latest }
 
 pub type Diary { by_key: Map<Text, Cow> }
+  claim every key, cow in @by_key { key_of(cow.name) == key }
+
+spec fn Diary.name_of(self, cow: Text) -> Text? { @by_key.get(key_of(cow))?.name }
 
 pub fn Diary.of(lines: [Line]) -> Diary {
   claim every cow: Text { sums_up(result.latest(cow), lines, cow) }
+  claim every cow: Text { is_first_name(result.name_of(cow), lines, cow) }
 
   var by_key = Map<Text, Cow>()
   for index, line in lines {
     invariant every cow: Text {
       sums_up(by_key.get(key_of(cow))?.latest, lines[..index], cow)
     }
+
+    invariant every cow: Text {
+      is_first_name(by_key.get(key_of(cow))?.name, lines[..index], cow)
+    }
+
+    invariant every key, cow in by_key { key_of(cow.name) == key }
 
     edit known =
       by_key.get_or_insert_by(key_of(line.cow), () => Cow { name: line.cow, latest: Latest {} })
@@ -154,6 +174,10 @@ pub fn Diary.latest(self, cow: Str) -> Latest? { @by_key.get(key_of(cow))?.lates
 // One name for each cow. They're in order of name, so that the order of the lines can't show.
 pub fn Diary.cows(self) -> List<Text> {
   claim result.is_sorted()
+  claim every name in result {
+    @name_of(name) == name and result.count(other => other == name) == 1
+  }
+
   claim every cow: Text {
     (any name in result { key_of(name) == key_of(cow) }) == (@latest(cow) is not none)
   }
@@ -170,5 +194,11 @@ pub proof fn order_and_repeats_change_nothing(a: [[u8]], b: [[u8]], today: Day, 
   claim if parse_lines(a, today) returns first {
     parse_lines(b, today) returns second
       and Diary.of(first).latest(cow) == Diary.of(second).latest(cow)
+      and Diary.of(first).name_of(cow) == Diary.of(second).name_of(cow)
+  }
+
+  if parse_lines(a, today) returns first and parse_lines(b, today) returns second {
+    prove every line in first { second.has(line) }
+    prove every line in second { first.has(line) }
   }
 }

@@ -249,6 +249,12 @@ fn assess_cow(
 
 // The outcomes for the diary's cows that have no file in this run.
 fn missing_cows(known: Diary, files: [cli.File]) -> List<Outcome> {
+  // She's missing exactly when no file is hers, however its name writes her number.
+  claim every cow in known.cows() {
+    (any outcome in result { outcome.entry.cow == cow })
+      == not any file in files { key_of(cow_of(file.text())) == key_of(cow) }
+  }
+
   given = Set.of(files.map(file => Text(key_of(cow_of(file.text())))))
   known.cows().filter(cow => not given.has(key_of(cow))).map(cow => Outcome {
     entry: Entry.of_failure(cow, "no file was given"),
