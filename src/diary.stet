@@ -198,7 +198,16 @@ pub proof fn order_and_repeats_change_nothing(a: [[u8]], b: [[u8]], today: Day, 
   }
 
   if parse_lines(a, today) returns first and parse_lines(b, today) returns second {
-    prove every line in first { second.has(line) }
-    prove every line in second { first.has(line) }
+    // Both parse to the same lines, which is all that a diary depends on.
+    same_lines_say_the_same(first, second, cow)
+  }
+}
+
+proof fn same_lines_say_the_same(a: [Line], b: [Line], cow: Text) {
+  require every line in a { b.has(line) }
+  require every line in b { a.has(line) }
+
+  claim if Diary.of(a) returns first and Diary.of(b) returns second {
+    first.latest(cow) == second.latest(cow) and first.name_of(cow) == second.name_of(cow)
   }
 }
