@@ -32,8 +32,8 @@ END
 # The README's diary, which leaves her history as it was.
 cat > diary.txt <<'END'
 2026-10-30 calved 0412
-2026-12-18 served 0412
-2026-12-19 served 0230
+2026-12-18 served 412
+2026-12-19 served 230
 END
 cp herd/0412.history before
 "$PROGRAM" --history herd --diary diary.txt --now '2027-01-08 14:00' \
@@ -63,11 +63,17 @@ for cow in $(seq 500); do ln downloads/2027-01-08/0412.bin "large/$cow.bin"; don
 "$PROGRAM" --history large-herd large/*.bin > out
 grep -qx 'Not yet assessable: 500 cows' out
 
-# A diary of a million lines, for 50,000 cows of which those 500 have a file.
-awk 'BEGIN { for (i = 0; i < 1000000; i++) printf "%d-12-18 served %d\n", 2026 - int(i / 50000), i % 50000 + 1 }' > diary.txt
+# A diary of a million lines, for 50,000 cows of which those 500 have a file. Each cow's number is
+# written with up to two zeros in front.
+awk 'BEGIN { for (i = 0; i < 1000000; i++) printf "%d-12-18 served %s%d\n", 2026 - int(i / 50000), substr("00", 1, i % 3), i % 50000 + 1 }' > diary.txt
 code=0
 "$PROGRAM" --history large-herd --diary diary.txt --now '2027-01-08 14:00' large/*.bin > out 2> err || code=$?
 test "$code" = 1
 grep -qx 'Not assessed: 49,500 cows' out
 test "$(grep -c 'due in heat, 21 days after 2026-12-18$' out)" = 50000
 test "$(grep -c 'no file was given' err)" = 49500
+
+# A million zeros may lead a number.
+python3 -c 'print("2026-12-18 served " + "0" * 1000000 + "412")' > diary.txt
+"$PROGRAM" --history large-herd --diary diary.txt --now '2027-01-08 14:00' large/412.bin > out
+grep -q 'due in heat, 21 days after 2026-12-18$' out
