@@ -47,3 +47,27 @@ Each follows the rules as they're written, and each could hurt. She usually walk
 6. **A dead collar that also drops out is cleared.** A day without a step, with every sixth hour not recorded, gave "No sign of heat", with "20 hours assessed" at 0 steps an hour. So did four-hour downloads, which is settled.
 7. **One bad timestamp loses the rest of the day.** A record of zeros at 03:00 hid a heat from 04:00 to 12:00. She was under "No sign of heat", though with "part of her file couldn't be used" and exit code 1.
 8. **If her collar's padding changes, her baseline starts again.** In heat, with 00412.bin in place of 0412.bin, she had "0 of 7 baseline days", though the diary takes both for one cow.
+
+## 2027-01-07, of 700fda7
+**I found no bug.** I read the code and its claims, ran `stet test --for 2m`, and tried the built program where the last review hadn't:
+- About 19,000 runs in 598 named time zones, around the clock changes of 2027 and 2040, against Python's zones. Every time, piece of advice and refused `--now` agreed. Five values of TZ that it can't use were refused, and not taken for UTC.
+- 300 noisy files at 4 to 50 records a second, with jitter, gaps, random bits and subnormal readings, against a separate filter. Every pace agreed. Known steps are counted within 1% at 10 to 100 records a second with 0.03 g of noise. With 0.05 g, it counts 2% too many at 10 a second, and 50% at 100.
+- Closed standard streams, low limits on open files and file size, names of up to 255 bytes or with special characters, odd ways to write the history folder, and a history that's a link or has a hard link. No history was lost.
+- A 4.5 GB file at 100 records a second (14 s and 4.5 GB of memory, with the right offset past 4 GiB), and 20 years of history (0.1 s).
+- A cow followed for three weeks after a heat, collars that aren't emptied, clocks that are reset or corrected, and records out of order.
+
+### For the owner to decide
+Each follows the rules as they're written, and each could hurt. She usually walks 200 steps an hour, and 900 in heat. The day is 2027-01-08 unless it's given, and the exit code is 0 but for the last.
+1. **A cow that gets over being lame gets "inseminate now".** After four days at 200 steps an hour and six at 60, she walked her ordinary 200 on 2027-01-11. She was flagged from midnight, "against her usual 60", and the advice was "inseminate now".
+2. **A short walk is taken for a heat, and spoils the advice about the real one.**
+   - She walked 450 steps an hour from 01:00 to 04:00, and was in heat from 10:00 on. At midnight she got "too late to inseminate since 2027-01-08 19:00". Without the walk, it's "inseminate now, until 2027-01-09 04:00".
+   - She was served on 2026-12-29, and walked 420 an hour for three hours ten days later. On day 21 she was under "No sign of heat". Without the walk, she's due.
+3. **One hour can hide a long heat.**
+   - In heat from 02:00 to 16:00, with every third hour at 390 steps, she got "No sign of heat", at "523 steps an hour against her usual 200".
+   - In heat from 04:00 to 09:00, with a download that paused the recording from 06:18 to 06:43, she was worth watching and then cleared. That hour has 35 minutes in all, but neither download has 20 of them.
+4. **A heat that was reported can drop out of her history, so she's never due.** Both of these gave "No sign of heat" 21 days later, where she'd otherwise be due:
+   - She was flagged from 04:00 to 07:00 by a download at 06:25. The calm 35 minutes in the next download replaced that last hour.
+   - She was flagged from 02:00 to 10:00. The next day her collar's clock was a day behind, and its calm hours replaced the heat's, with no message.
+5. **If a download doesn't empty the collar, she stays "Not yet assessable".** With each file holding every day since the first, she had "0 of 7 baseline days" on each of 30 days, since the file's first day has none. A heat that began two hours before the last download wasn't worth watching. An old heat in such a file still flags her three weeks later, with "too late", when she'd be due.
+6. **A clock that's been reset makes her look new.** In heat, with the whole file dated 1970, she had "0 of 7 baseline days". Nothing points to her collar, since that line has no date.
+7. **A file that has lost its first byte can be blamed on its last record.** This takes an x axis that's level and coarse, here in steps of 1/64 g. With ordinary noise the offset was rightly 0. The message was "byte offset 2419186: the record's length is 13", and in heat she had "0 of 7 baseline days", with "part of her file couldn't be used" and exit code 1. This is the nearest to a bug, since rule 5 calls for offset 0 and README.md only warns of being one record out. I don't count it, because the same bytes are also a file from 1970 whose last record is cut short, and the format allows that.
