@@ -1103,6 +1103,21 @@ test "two files for one number keep their own histories, and share her lines" wi
   })
 }
 
+fn expect_refused(result: CommandResult, message: Str) {
+  expect result.exit_code == 2 and result.stdout == ""
+  expect result.stderr.contains(message)
+  expect read_file_bytes("herd/0412.history") is none
+}
+
+test "a remark or a second number in her in-calf line is refused" with scenarios {
+  name = each("412 # vet", "412 by vet", "412, 413", "\t412")
+  with_tool(() => {
+    write_two_runs()
+    text = "2026-06-01 calved 412\n2026-12-01 in-calf {name}\n"
+    expect_refused(run_with_diary(text, "2027-01-02 09:00", "a/0412.bin"), "diary.txt: line 2: ")
+  })
+}
+
 // Leaves a cow with a history, and two more downloads that aren't in it yet.
 fn prepare_downloads() {
   for day, folder in ["mon", "tue", "wed"] {
