@@ -54,6 +54,41 @@ test "any bytes are either read or refused" (file: List<u8>) {
   expect lines.all(line => line.day <= today and not line.cow.is_empty())
 }
 
+// Unicode's white space, but for the line feed.
+const blanks = " \t\u{b}\u{c}\r\u{85}\u{a0}\u{1680}\u{2000}\u{2001}\u{2002}\u{2003}\u{2004}\u{2005}\u{2006}\u{2007}\u{2008}\u{2009}\u{200a}\u{2028}\u{2029}\u{202f}\u{205f}\u{3000}"
+
+type Digits = Int where 1 <= it <= 30
+
+test "a number with anything set off from it is refused, and is never another cow" (
+  number: u32,
+  width: Digits,
+  remark: Text,
+) {
+  mark = each("{blanks}#,".char_list())
+  tag = "{Int(number).zero_pad(width)}"
+  followed = "{tag}{mark}{remark.replace("\n", "")}."
+  expect parse("2026-12-01 in-calf {followed}", today) fails BadLine { number: 1, .. }
+
+  // Only a plain space may come before it, and any white space after it.
+  if mark != ' ' {
+    expect parse("2026-12-01 in-calf {mark}{tag}", today) fails BadLine { number: 1, .. }
+  }
+
+  if blanks.char_list().has(mark) {
+    expect parse("2026-12-01 in-calf  {tag}{mark}", today).map(line => line.cow) == [tag]
+  }
+}
+
+test "words are a name only if plain spaces are between them" (first: u8, more: List<u8>) {
+  words = ["Old", "2nd", "Zoë", "A7", "+555", "12.1", "٧", "412", "0"]
+  start = words[Int(first) % 7]
+  name = start + more.map(index => " {words[Int(index) % 9]}").join("")
+  expect parse("2026-12-01 in-calf {name}", today).map(line => line.cow) == [name]
+
+  mark = each("{blanks[1..]}#,".char_list())
+  expect parse("2026-12-01 in-calf {name}{mark}vet", today) fails BadLine { number: 1, .. }
+}
+
 test "each cow has the latest date of each of her own events, whatever the order" {
   lines = parse(
     """
