@@ -42,6 +42,7 @@
 - A history is FOLDER/COW.history, and is never trimmed. One that's damaged or is another cow's is reported and left alone. Removing it starts her baseline again.
 - A history has a checksum. One that was saved without a checksum is accepted if it can be decoded, and gains one when it's next saved.
 - A diary line's date is written as 2026-12-18, and its event in lower case. One or more spaces separate the parts, and a tab doesn't. Spaces inside a name are kept. The white space that's ignored at either end includes Unicode's, such as a no-break space.
+- Inside a name too, white space includes Unicode's. A file's name may be one that the diary refuses, such as "12 Daisy.bin". She's assessed, but can't be in the diary until it's renamed.
 - The diary is UTF-8, and may begin with a byte-order mark. A line that isn't UTF-8 is malformed, unless it's a comment. Lines end with LF or CR LF, and blank lines and comments are counted in a line's number.
 - A diary that's refused doesn't even make the history folder. One with no events is sound.
 - `--now` takes exactly the form "2027-01-08 14:00". It and `--wait` are checked even without `--diary`, and then change nothing.

@@ -25,6 +25,8 @@ pub table Fault | message: Str {
   bad_date      | "expected a date, such as 2026-12-18, and a space"
   bad_event     | "expected calved, served, in-calf or empty after the date"
   no_cow        | "expected a cow's name after the event"
+  bad_name      | "a name can't hold #, a comma or any white space but a plain space"
+  after_number  | "expected nothing after the cow's number"
   after_today   | "its date is after today"
 }
 
@@ -39,6 +41,17 @@ fn cut_word(text: Str) -> (Str, Str) {
   (word, after[after.skip(0, " ")..])
 }
 
+// A remark or a second cow would become part of the name, and the line would then not be hers.
+fn fault_in_name(name: Str) -> Fault? {
+  if name.is_empty() { return :no_cow }
+  for char in name.chars {
+    if char is '#' | ',' or (char.is_space() and char != ' ') { return :bad_name }
+  }
+
+  (word, rest) = name.cut(' ')
+  if rest is not none and word.bytes.all(byte => byte.is_digit()) { :after_number } else { none }
+}
+
 fn read_line(raw: [u8], today: Day) -> Reading {
   decoded = raw.utf8_lossy()
   text = unicode.trim(decoded)
@@ -49,7 +62,7 @@ fn read_line(raw: [u8], today: Day) -> Reading {
   (event_word, cow) = cut_word(rest)
   date = time.Date.parse(date_word) else return :bad(:bad_date)
   event = Event.all.first_where(event => event.word == event_word) else return :bad(:bad_event)
-  if cow.is_empty() { return :bad(:no_cow) }
+  if fault_in_name(cow) is some(fault) { return :bad(fault) }
   if date.day_number() > today { return :bad(:after_today) }
   :sound(Line { day: date.day_number(), event, cow })
 }

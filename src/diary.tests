@@ -2,11 +2,11 @@
 const today: Day = 20_825
 
 test "a line has a date, an event and the rest as a name" {
-  text = "2027-01-07 calved 0412\n2027-01-06   served  Old  Bess\n2027-01-05 in-calf #7\n1970-01-01 empty Zoë"
+  text = "2027-01-07 calved 0412\n2027-01-06   served  Old  Bess\n2027-01-05 in-calf 2nd Daisy\n1970-01-01 empty Zoë"
   expect parse(text, today) == [
     Line { day: today, event: :calved, cow: "0412" },
     Line { day: today - 1, event: :served, cow: "Old  Bess" },
-    Line { day: today - 2, event: :in_calf, cow: "#7" },
+    Line { day: today - 2, event: :in_calf, cow: "2nd Daisy" },
     Line { day: 0, event: :empty, cow: "Zoë" },
   ]
 }
@@ -33,6 +33,8 @@ test "the first bad line is named, counting blank lines and comments" {
     ("2026-12-18 in_calf 0412", Fault.bad_event),
     ("2026-12-18 served0412", Fault.bad_event),
     ("2026-12-18 served  ", Fault.no_cow),
+    ("2026-12-18 served #7", Fault.bad_name),
+    ("2026-12-18 served 412 by vet", Fault.after_number),
     ("2027-01-08 served 0412", Fault.after_today),
   )
 
