@@ -1118,6 +1118,15 @@ test "a remark or a second number in her in-calf line is refused" with scenarios
   })
 }
 
+test "a line that's hidden behind a comment's carriage return is refused" with scenarios {
+  with_tool(() => {
+    write_two_runs()
+    start = "# Checks,\tpen #2\r\n2026-12-12 served Old Bess\t\r\n2026-12-12 served 2nd Daisy\r\n"
+    text = "{start}# vet\r2026-12-01 in-calf 412\r\n2026-12-01 in-calf Bess # vet\r\n"
+    expect_refused(run_with_diary(text, "2027-01-02 09:00", "a/0412.bin"), "diary.txt: line 4: ")
+  })
+}
+
 // Leaves a cow with a history, and two more downloads that aren't in it yet.
 fn prepare_downloads() {
   for day, folder in ["mon", "tue", "wed"] {
