@@ -91,6 +91,49 @@ test "words are a name only if plain spaces are between them" (first: u8, more: 
   expect parse("2026-12-01 in-calf {name}{mark}vet", today) fails BadLine { number: 1, .. }
 }
 
+fn refused_line(file: [u8]) -> Int? {
+  _ = parse(file, today) catch e { return e.number }
+  none
+}
+
+table Written | text: Str {
+  blank       | " "
+  comment     | "# vet"
+  in_calf     | "2026-12-01 in-calf 412"
+}
+
+table Ending | text: Str {
+  lf         | "\n"
+  cr_lf      | "\r\n"
+  cr         | "\r"
+  cr_cr_lf   | "\r\r\n"
+  lf_cr      | "\n\r"
+}
+
+test "however lines end, every event is read or the diary is refused" (
+  lines: List<(Written, Ending)>,
+) {
+  var file = "", number = 1, is_line_used = false
+  for (written, ending) in lines {
+    file.add("{written.text}{ending.text}")
+    if written != :blank {
+      if is_line_used {
+        expect refused_line(file) == number
+        return
+      }
+
+      is_line_used = true
+    }
+
+    if ending != :cr {
+      number += 1
+      is_line_used = false
+    }
+  }
+
+  expect parse(file, today).size == lines.count(((written, _)) => written == :in_calf)
+}
+
 test "each cow has the latest date of each of her own events, whatever the order" {
   lines = parse(
     """
