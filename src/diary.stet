@@ -21,6 +21,7 @@ pub data Line { day: Day, event: Event, cow: Text }
 pub spec fn Line.is_about(self, cow: Text) -> Bool { key_of(@cow) == key_of(cow) }
 
 pub table Fault | message: Str {
+  bare_return   | "it has a carriage return with no line feed after it"
   not_utf8      | "it isn't UTF-8"
   bad_date      | "expected a date, such as 2026-12-18, and a space"
   bad_event     | "expected calved, served, in-calf or empty after the date"
@@ -55,6 +56,9 @@ fn fault_in_name(name: Str) -> Fault? {
 fn read_line(raw: [u8], today: Day) -> Reading {
   decoded = raw.utf8_lossy()
   text = unicode.trim(decoded)
+
+  // An editor may show it as a line's end, so even in a comment it could hide an event.
+  if text.has('\r') { return :bad(:bare_return) }
   if text.is_empty() or text.starts_with("#") { return :ignored }
   if raw.utf8() is none { return :bad(:not_utf8) }
 

@@ -24,6 +24,7 @@ test "blank lines, comments and white space at either end are ignored" {
 
 test "the first bad line is named, counting blank lines and comments" {
   (line, fault) = each(
+    ("# vet\r2026-12-01 in-calf 412", Fault.bare_return),
     ("served 0412", Fault.bad_date),
     ("2026-02-29 served 0412", Fault.bad_date),
     ("2026-2-3 served 0412", Fault.bad_date),
