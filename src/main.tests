@@ -1127,6 +1127,16 @@ test "a line that's hidden behind a comment's carriage return is refused" with s
   })
 }
 
+test "a second diary is refused" with scenarios {
+  with_tool(() => {
+    write_two_runs()
+    write_file("vet.txt", "2026-12-01 in-calf 412\n")
+    write_file("diary.txt", "2026-06-01 calved 412\n")
+    options = "--min-days 1 --diary vet.txt --diary diary.txt --now '2027-01-02 09:00'"
+    expect_refused(run_command("--history herd {options} a/0412.bin"), "--diary")
+  })
+}
+
 // Leaves a cow with a history, and two more downloads that aren't in it yet.
 fn prepare_downloads() {
   for day, folder in ["mon", "tue", "wed"] {
