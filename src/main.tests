@@ -1137,6 +1137,40 @@ test "a second diary is refused" with scenarios {
   })
 }
 
+test "wherever diaries are named, her line is read or the command is refused" (seed: Int)
+    with scenarios {
+  var rng = random.new(seed)
+  count = 1 + rng.below(3)
+
+  // Any other option may be repeated.
+  var words: List<Text> = [
+    "--history herd",
+    "--min-days 1",
+    "--min-days=1",
+    "--now '2027-01-02 09:00'",
+    "0412.bin",
+    "--diary{[" ", "="][rng.below(2)]}vet.txt",
+  ]
+  for _ in 1..count {
+    words.push("--diary{[" ", "="][rng.below(2)]}{["farm", "vet", "blank"][rng.below(3)]}.txt")
+  }
+
+  rng.shuffle(edit words)
+  with_tool(() => {
+    write_file("0412.bin", january([2, 3, 4], 70) + january([26, 27, 28], 300))
+    write_file("vet.txt", "2026-12-01 in-calf 412\n")
+    write_file("farm.txt", "2026-06-01 calved 412\n")
+    write_file("blank.txt", "")
+    result = run_command(words.join(" "))
+    if count == 1 {
+      advice = "don't inseminate: in calf, have her checked"
+      expect result == CommandResult { stdout: flagged_report("2027-01-02 02:00 to 05:00", advice) }
+    } else {
+      expect_refused(result, "--diary")
+    }
+  })
+}
+
 // Leaves a cow with a history, and two more downloads that aren't in it yet.
 fn prepare_downloads() {
   for day, folder in ["mon", "tue", "wed"] {
