@@ -18,6 +18,7 @@
 12. Reordering or repeating a sound diary's lines never changes the report.
 13. A diary line that's about a numbered cow counts for her, with or without her leading zeros.
 14. Names that differ in anything but leading zeros are never taken for the same cow.
+15. No diary that I give is passed over.
 
 ## Other rules
 - The motion signal is the upward part of the acceleration that's left without gravity. The filter's time constant is 2 s, and the thresholds are 0.05 g and 0.15 g. They aren't options, since counts made with different ones can't be compared.
@@ -45,6 +46,7 @@
 - Inside a name too, white space includes Unicode's. A file's name may be one that the diary refuses, such as "12 Daisy.bin". She's assessed, but can't be in the diary until it's renamed.
 - The diary is UTF-8, and may begin with a byte-order mark. A line that isn't UTF-8 is malformed, unless it's a comment. Lines end with LF or CR LF, and blank lines and comments are counted in a line's number.
 - A diary that's refused doesn't even make the history folder. One with no events is sound.
+- `--diary` is refused the second time even if it names the same file. Any other option that's repeated takes its last value.
 - `--now` takes exactly the form "2027-01-08 14:00". It and `--wait` are checked even without `--diary`, and then change nothing.
 - A cow is in calf if her latest `in-calf` line has the same date as her latest `calved` or `empty`. A later service doesn't end "in calf".
 - A heat that's dated after now counts. So if a collar's clock runs ahead, she can be given a time in the future, even while she's waiting today, and she's never due while her latest heat is in the future.

@@ -96,6 +96,13 @@ fn repeated_cow(files: [cli.File]) -> Text? {
   none
 }
 
+// `cli.read` keeps only the last value of an option. It can refuse every repeat, but not just this
+// one, and for a list the help would say that it can be repeated.
+fn count_diaries(args: [system.Setting]) -> Size {
+  operands_from = args.find_where(arg => arg == "--") else args.size
+  args[..operands_from].count(arg => arg == "--diary" or arg.starts_with("--diary="))
+}
+
 table BadTime | message: Str {
   malformed   | "--now has to be a date and a time, such as \"2027-01-08 14:00\""
   skipped     | "--now is a time that the clocks skip"
@@ -286,6 +293,7 @@ fn main() -> u8 {
   claim before assess_cow(_, _, _, _, _) { io.make_folders called }
 
   options = cli.read<Options>("collar") catch e { return cli.report(e) }
+  if count_diaries(Env.args()) > 1 { return report_error(2, "--diary can only be given once") }
   if repeated_cow(options.files) is some(cow) {
     return report_error(2, "more than one file is for cow {cow}")
   }

@@ -1171,6 +1171,13 @@ test "wherever diaries are named, her line is read or the command is refused" (s
   })
 }
 
+test "a file that's named like the option isn't a second diary" with scenarios {
+  with_tool(() => {
+    write_file("--diary", standing(3))
+    expect run_with_diary("", "2027-01-07 09:00", "-- --diary").exit_code == 0
+  })
+}
+
 // Leaves a cow with a history, and two more downloads that aren't in it yet.
 fn prepare_downloads() {
   for day, folder in ["mon", "tue", "wed"] {
