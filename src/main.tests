@@ -1178,6 +1178,18 @@ test "a file that's named like the option isn't a second diary" with scenarios {
   })
 }
 
+test "two files for one number are refused, with or without a diary" with scenarios {
+  options = each("--diary diary.txt --now '2027-01-02 09:00'", "")
+  with_tool(() => {
+    write_two_runs()
+    write_file("412.bin", standing(9))
+    write_file("diary.txt", "2026-12-01 in-calf 0412\n2026-12-20 empty 412\n")
+    result = run_command("--history herd --min-days 1 {options} 412.bin a/0412.bin")
+    expect_refused(result, "more than one file is for cow 0412")
+    expect read_file_bytes("herd/412.history") is none
+  })
+}
+
 // Leaves a cow with a history, and two more downloads that aren't in it yet.
 fn prepare_downloads() {
   for day, folder in ["mon", "tue", "wed"] {
