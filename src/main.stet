@@ -85,7 +85,19 @@ fn cow_of(path: Str) -> Text {
   if stem.is_empty() { name } else { stem }
 }
 
+spec fn no_line_is_shared(files: [cli.File]) -> Bool {
+  every line: diary.Line {
+    every index, file in files {
+      if line.is_about(cow_of(file.text())) {
+        every earlier in files[..index] { not line.is_about(cow_of(earlier.text())) }
+      }
+    }
+  }
+}
+
 fn repeated_cow(files: [cli.File]) -> Text? {
+  claim if result is none { no_line_is_shared(files) }
+
   var seen = Set<Text>()
   for file in files {
     cow = cow_of(file.text())
@@ -288,6 +300,11 @@ fn main() -> u8 {
     every cli.read<Options>(_, _, _, _, _) returned given {
       given.diary is none or diary.parse returned _
     }
+  }
+
+  // Nor is it if some line, in any diary, could count for two of the files.
+  claim before io.make_folders(_, _) {
+    every cli.read<Options>(_, _, _, _, _) returned given { no_line_is_shared(given.files) }
   }
 
   claim before assess_cow(_, _, _, _, _) { io.make_folders called }
