@@ -1,7 +1,7 @@
 # Notes
 
 ## Open questions
-- **Should 412.bin and 0412.bin in one run be refused, as two files for one cow?** They aren't, since nothing may change without a diary, and a diary may not change what's saved (rule 11). Each has its own entry and history, and every diary line for that number counts for both. So if they're really two cows, one's `empty` line can end the other's "in calf", and one of them needs another name.
+None.
 
 ## Rules that must always hold
 1. A step counts only when the motion rises above the high threshold after it last fell below the low one, so noise near one threshold never counts twice.
@@ -18,7 +18,7 @@
 12. Reordering or repeating a sound diary's lines never changes the report.
 13. A diary line that's about a numbered cow counts for her, with or without her leading zeros.
 14. Names that differ in anything but leading zeros are never taken for the same cow.
-15. No diary that I give is passed over.
+15. No diary that I give is passed over, and no line counts for two files in one run.
 
 ## Other rules
 - The motion signal is the upward part of the acceleration that's left without gravity. The filter's time constant is 2 s, and the thresholds are 0.05 g and 0.15 g. They aren't options, since counts made with different ones can't be compared.
@@ -39,7 +39,7 @@
 - A line under "No sign of heat" says when the latest assessed hour ended. Three assessed hours are enough to clear her.
 - If a download has no recorded time outside still stretches, or if the cow has a baseline but is neither flagged nor worth watching and fewer than three hours can be assessed, she's listed as "Not assessed". A cow with no file is only listed if she's in the diary.
 - Where two downloads share an hour, the one that recorded more of it is kept, or on a tie the one that was read last.
-- Two files for one cow in the same run are refused. Files are matched with each other and with histories by their exact names, zeros and all, after dropping the folder and the last extension.
+- Two files for one cow in the same run are refused, and the message has the second one's name for her. A file's cow is its name without the folder and the last extension. Histories go by that exact name, zeros and all, so her baseline starts again if its padding changes.
 - A history is FOLDER/COW.history, and is never trimmed. One that's damaged or is another cow's is reported and left alone. Removing it starts her baseline again.
 - A history has a checksum. One that was saved without a checksum is accepted if it can be decoded, and gains one when it's next saved.
 - A diary line's date is written as 2026-12-18, and its event in lower case. One or more spaces separate the parts, and a tab doesn't. Spaces inside a name are kept. The white space that's ignored at either end includes Unicode's, such as a no-break space.

@@ -101,8 +101,8 @@ fn repeated_cow(files: [cli.File]) -> Text? {
   var seen = Set<Text>()
   for file in files {
     cow = cow_of(file.text())
-    if seen.has(cow) { return cow }
-    seen.add(cow)
+    if seen.has(key_of(cow)) { return cow }
+    seen.add(key_of(cow))
   }
 
   none

@@ -1081,24 +1081,17 @@ test "a cow with no file is listed once, by the diary's name for her" with scena
   })
 }
 
-test "two files for one number keep their own histories, and share her lines" with scenarios {
+test "in separate runs, two ways to write a number keep their own histories" with scenarios {
   with_tool(() => {
-    expect run_on_new_cows("2026-12-12 served 412", ["412", "0412"]) == CommandResult {
-      stdout: """
-        Likely in heat: 0 cows
-        Not yet assessable: 2 cows
-          0412  0 of 1 baseline days
-                due in heat, 21 days after 2026-12-12
-          412   0 of 1 baseline days
-                due in heat, 21 days after 2026-12-12
-
-        """,
+    for day, cow in ["412", "0412"] {
+      write_file("{cow}.bin", download(day, 2, [3]))
+      expect run_command("--history herd --min-days 1 {cow}.bin") == CommandResult {
+        stdout: "Likely in heat: 0 cows\nNot yet assessable: 1 cow\n  {cow}  0 of 1 baseline days\n",
+      }
     }
 
-    expect run_command("--history plain 412.bin 0412.bin").exit_code == 0
     for cow in ["412", "0412"] {
-      expect read_file_bytes("herd/{cow}.history") is some(saved)
-        and read_file_bytes("plain/{cow}.history") == saved
+      expect history.load(cow, read_file_bytes("herd/{cow}.history")).hours.size == 1
     }
   })
 }
