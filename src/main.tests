@@ -1183,6 +1183,64 @@ test "two files for one number are refused, with or without a diary" with scenar
   })
 }
 
+// Saves a baseline of 210 steps an hour for cow 0412, from these hours of 1 January.
+fn save_baseline(hours: [Int]) {
+  write_file("0412.bin", january(hours, 70))
+  expect run_command("--history herd 0412.bin").exit_code == 0
+}
+
+test "a dip every third hour doesn't hide a long heat" with scenarios {
+  hours = List.filled_by(15, index => 2 + index)
+  today = hours.map(hour => january([24 + hour], if hour % 3 == 1 { 130 } else { 300 }))
+  with_tool(() => {
+    save_baseline(hours)
+    write_file("0412.bin", today.join([]))
+    stdout = flagged_report("2027-01-02 02:00 to 16:00", "inseminate now, until 2027-01-02 20:00")
+    expect run_with_diary("2026-09-01 calved 412", "2027-01-02 17:00", "0412.bin")
+      == CommandResult { stdout }
+  })
+}
+
+test "a download's pause doesn't hide a heat, then or when she's due" with scenarios {
+  six = -5 * 1440 + 6 * 60
+  text = "2026-09-01 calved 412"
+  with_tool(() => {
+    save_baseline([4, 5, 6, 7, 8, 9])
+    write_file("0412.bin", january([28, 29], 300) + recording(six, six + 18, 15))
+    expect run_with_diary(text, "2027-01-02 06:30", "0412.bin").stdout.contains("Worth watching")
+
+    rest = recording(six + 43, six + 60, 15) + january([31, 32], 300) + january([33], 70)
+    write_file("0412.bin", rest)
+    expect run_with_diary(text, "2027-01-02 12:00", "0412.bin") == CommandResult {
+      stdout: flagged_report("2027-01-02 04:00 to 09:00", "inseminate now, until 2027-01-02 22:00"),
+    }
+
+    write_file("0412.bin", download(16, 4, [3]))
+    stdout = run_with_diary(text, "2027-01-23 06:00", "0412.bin").stdout
+    expect stdout.ends_with("due in heat, 21 days after 2027-01-02\n")
+  })
+}
+
+// Gives cow 0412 a heat from 03:00 to 08:00 on 2 January, whose middle hour wasn't recorded.
+fn write_heat_with_a_gap() {
+  var file = january([-42, 3, 4, 7], 70)
+  for (hour, steps) in [(27, 280), (28, 320), (30, 310), (31, 290)] {
+    file.append(january([hour], steps))
+  }
+
+  write_file("a/0412.bin", file)
+}
+
+test "an hour that wasn't recorded doesn't split a run" with scenarios {
+  with_tool(() => {
+    write_heat_with_a_gap()
+    expect run_with_diary("2026-09-01 calved 412", "2027-01-02 08:00", "a/0412.bin")
+      == CommandResult {
+        stdout: flagged_report("2027-01-02 03:00 to 08:00", "inseminate 2027-01-02 09:00 to 21:00"),
+      }
+  })
+}
+
 // Leaves a cow with a history, and two more downloads that aren't in it yet.
 fn prepare_downloads() {
   for day, folder in ["mon", "tue", "wed"] {
