@@ -248,6 +248,18 @@ pub fn assess(history: History, hours: [Hour], policy: Policy) -> Verdict {
     }
   }
 
+  // One hour never hides a heat or splits it, whatever is wrong with that hour.
+  claim every hour in hours {
+    every middle in hour - 2..=hour + 2 {
+      if every other in middle - 2..=middle + 2 {
+        other == middle or is_raised(history, other, policy)
+      } {
+        result is :in_heat(spells)
+          and any spell in spells { spell.first <= middle - 2 and middle + 2 <= spell.last }
+      }
+    }
+  }
+
   // A cow that was busy when the download ended is never cleared, or passed over for few hours.
   claim every last in hours {
     if is_last_that_counts(history, hours, last) and is_raised(history, last, policy) {

@@ -1313,6 +1313,47 @@ test "the command agrees with a plain model of it" (seed: Int) with scenarios {
   })
 }
 
+// A day and a half of short busy spells, with pauses in which she's calm, or is hardly recorded or
+// not at all. A few hours have no baseline. It's cut into downloads, which are then read again.
+test "the command agrees with the model on heats that have gaps" (seed: Int) with scenarios {
+  var rng = random.new(seed)
+  rules = Rules { window: 2, min_days: 1, rise: 100 }
+  quiet = List.filled_by(24, hour => Walk { hour, minutes: 20, steps: 9 })
+  var downloads: List<List<Walk>> = [quiet.filter(_ => rng.below(12) > 0), []], hour = 24
+  while hour < 60 {
+    busy = [1, 2, 2, 2, 3][rng.below(5)]
+    for index in 0..busy + [1, 1, 1, 1, 2, 6, 7, 16][rng.below(8)] {
+      minutes = if index < busy { 20 } else { [0, 19, 20, 20][rng.below(4)] }
+      steps = if index < busy or minutes < 20 { 90 + rng.below(60) } else { 9 + rng.below(9) }
+      if minutes > 0 {
+        downloads[downloads.size - 1].push(Walk { hour, minutes, steps })
+      }
+
+      if rng.below(4) == 0 { downloads.push([]) }
+      hour += 1
+    }
+  }
+
+  downloads.retain(walks => not walks.is_empty())
+  with_tool(() => {
+    var cow = Cow { name: "a" }
+    for walks in downloads + downloads[1..] {
+      write_file("a.bin", model.file_of(walks))
+      cow.read(walks)
+      plan = Plan {
+        notes: [Note { day: -90, event: "calved", cow: "a" }],
+        wait: 50,
+        now: walks[walks.size - 1].hour + [1, 1, 8, 24 * 21][rng.below(4)],
+      }
+
+      write_file("diary.txt", model.diary_of(plan.notes))
+      options = "--window 2 --min-days 1 --diary diary.txt {plan.options()}"
+      expect run_command("--history herd {options} a.bin")
+        == CommandResult { stdout: model.report_on([cow], rules, plan) }
+    }
+  })
+}
+
 // A diary for cows with these names, whose dates are near those at which the rules turn.
 fn random_plan(edit rng: random.Rng, latest_hour: Int, hers: [Str], others: [Str]) -> Plan {
   now = latest_hour

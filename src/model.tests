@@ -108,7 +108,9 @@ fn times(run: [Int]) -> Text {
 }
 
 fn Cow.long_runs(self, rules: Rules) -> List<List<Int>> {
-  runs(all_hours().filter(hour => @is_raised(hour, rules))).filter(run => run.size >= 3)
+  raised = all_hours().filter(hour => @is_raised(hour, rules))
+  between = all_hours().filter(hour => [-2, -1, 1, 2].all(step => raised.has(hour + step)))
+  runs(raised + between).filter(run => run.size >= 3)
 }
 
 fn Cow.listed_runs(self, rules: Rules) -> List<List<Int>> {
@@ -118,7 +120,10 @@ fn Cow.listed_runs(self, rules: Rules) -> List<List<Int>> {
 // Her section's title, and her verdict's lines in it.
 fn Cow.verdict(self, rules: Rules) -> (Text, List<Text>) {
   if not @has_file { return ("Not assessed", ["no file was given"]) }
-  spells = @listed_runs(rules).map(run => "{times(run)}, {@pace_text(run, rules)}")
+  spells = @listed_runs(rules).map(run => {
+    "{times(run)}, {@pace_text(run.filter(hour => @is_raised(hour, rules)), rules)}"
+  })
+
   if not spells.is_empty() { return ("Likely in heat", spells) }
   if @baseline_days(rules) is some(days) and days < rules.min_days {
     return ("Not yet assessable", ["{days} of {rules.min_days} baseline days"])
