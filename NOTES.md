@@ -6,7 +6,7 @@ None.
 ## Rules that must always hold
 1. A step counts only when the motion rises above the high threshold after it last fell below the low one, so noise near one threshold never counts twice.
 2. A cow is compared only with her own earlier days.
-3. A cow with too few baseline days is reported as not yet assessable, and is never flagged. A few hours that do have a baseline never clear her for the rest of the day.
+3. A cow with too few baseline days is reported as not yet assessable, and is never flagged: only hours that have enough can show a heat. A few hours that do have a baseline never clear her for the rest of the day.
 4. A cow whose activity stays raised is flagged with those hours, even across midnight or across two downloads. No other cow is flagged.
 5. A record of the wrong length ends that file's reading, and I'm told its byte offset. The rest of the herd is still assessed.
 6. Reading a download twice never counts it twice, and a failed run never loses a cow's history.
@@ -29,9 +29,10 @@ None.
 - So is a record if one that's already been used from that file is in the same UTC hour, and has the same time or a later one. Standard error counts the two kinds apart, and a record of both kinds counts as the first. A skipped record makes no break.
 - An hour with no recorded time isn't part of a download, and isn't saved. A file with none at all is named on standard error, but that alone adds no line to her entry.
 - A still stretch's hours aren't part of the download either, and what was already saved for them stays. Each stretch has a line in her entry, earliest first, after her verdict's and before "part of her file couldn't be used", which it doesn't cause. The lines replace "No sign of heat" or "too few hours were recorded", under "Not assessed". They're given even if her history can't be updated.
-- An hour counts if at least 20 minutes of it were recorded, and its steps are scaled up to a full hour. An hour that doesn't count ends a run of raised hours.
+- An hour counts if at least 20 minutes of it were recorded, and its steps are scaled up to a full hour. An hour that doesn't count isn't raised.
 - Baseline days are counted for each hour: they're the days in the window on which that hour counts. Of an even number of days, the median is the higher of the middle two.
 - The hours that have enough baseline days can flag her, whatever the others have. One or two in a row that have too few are just left out.
+- An hour that joins two raised hours on each side may be missing from every download, and those four may be from any downloads. It doesn't count as raised itself, so two such hours are never side by side. A download that has only that hour of the run still flags her.
 - For the report's count of baseline days, each three hours in a row that count in the download get the highest of their counts, and the lowest of those is given. If there are no such three, it's the highest of any hour. A cow that isn't flagged is not yet assessable if that's under the minimum.
 - Hours are UTC hours, so after the clocks change, a cow's routine is an hour out from her baseline for a few days.
 - A download may start at any time and be of any length. Its hours are assessed whatever today's date is.
@@ -50,7 +51,7 @@ None.
 - `--now` takes exactly the form "2027-01-08 14:00". It and `--wait` are checked even without `--diary`, and then change nothing.
 - A cow is in calf if her latest `in-calf` line has the same date as her latest `calved` or `empty`. A later service doesn't end "in calf".
 - A heat that's dated after now counts. So if a collar's clock runs ahead, she can be given a time in the future, even while she's waiting today, and she's never due while her latest heat is in the future.
-- Heats are found afresh on each run, by its `--window`, `--min-days` and `--rise`. Only runs of three or more raised hours join up, so a stray raised hour neither starts a heat nor links two.
+- Heats are found afresh on each run, by its `--window`, `--min-days` and `--rise`. Only runs of three or more hours join up, so a stray raised hour neither starts a heat nor links two.
 - The 6 and 18 hours are hours that pass, even if the clocks change in them.
 - A cow that isn't in the diary can still be due, by her latest heat. A file that's empty or damaged is still a readable one, but a history that can't be updated isn't a usable one.
 - If the diary writes a cow with no file in several ways, she's called by the one that's first in order of name, so 0412 and not 412. Her first line can't decide it, because of rule 12.

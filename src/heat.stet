@@ -16,15 +16,24 @@ pub type Percent = Int where 1 <= it <= 1000
 
 pub data Policy { window: Days, min_days: Days, rise_percent: Percent }
 
-// A run of raised hours.
+// A run of active hours.
 pub data Spell { first: Hour, last: Hour }
 
-pub fn Spell.hours(self) -> List<Hour> {
-  List.filled_by(@last - @first + 1, index => @first + index)
+pub fn Spell.raised_hours(self, history: History, policy: Policy) -> List<Hour> {
+  claim every hour: Hour {
+    result.has(hour) == (@first <= hour <= @last and is_raised(history, hour, policy))
+  }
+
+  var hours = List<Hour>()
+  for hour in @first..=@last {
+    if is_raised(history, hour, policy) { hours.push(hour) }
+  }
+
+  hours
 }
 
 spec fn Spell.can_be_shown(self, history: History, policy: Policy) -> Bool {
-  @first <= @last and every hour in @first..=@last { can_be_assessed(history, hour, policy) }
+  @first <= @last and is_raised(history, @first, policy)
 }
 
 pub type Verdict =
@@ -84,35 +93,55 @@ fn is_raised(history: History, hour: Int, policy: Policy) -> Bool {
   rise >= least_rise and rise * 100 >= usual * policy.rise_percent
 }
 
-// Returns the whole run of raised hours that this one is in, if it's long enough. The run may reach
+// An hour is active if it's raised, or if the two hours on each side of it are. She may have rested
+// in the middle of a heat, or her collar may have been paused.
+fn is_active(history: History, hour: Int, policy: Policy) -> Bool {
+  claim result
+    == (is_raised(history, hour, policy)
+      or (Hour.of(hour) is not none and every other in hour - 2..=hour + 2 {
+        other == hour or is_raised(history, other, policy)
+      }))
+
+  valid = Hour.of(hour) else return false
+  is_raised(history, valid, policy)
+    or [-1, 1, -2, 2].all(step => is_raised(history, valid + step, policy))
+}
+
+// Returns the whole run of active hours that this one is in, if it's long enough. The run may reach
 // into her other downloads.
 fn spell_around(history: History, hour: Hour, policy: Policy) -> Spell? {
   claim if result is some(spell) {
     spell.first <= hour <= spell.last and is_spell(history, spell, policy)
   }
 
-  claim if is_in_three_raised_hours(history, hour, policy) { result is not none }
+  claim if result is some(spell) {
+    is_raised(history, spell.first, policy) and is_raised(history, spell.last, policy)
+  }
 
-  if not is_raised(history, hour, policy) { return none }
+  claim (result is not none) == is_in_a_spell(history, hour, policy)
+
+  if not is_active(history, hour, policy) { return none }
   var first = hour, last = hour
-  while is_raised(history, first - 1, policy) { first -= 1 }
-  while is_raised(history, last + 1, policy) { last += 1 }
+  while is_active(history, first - 1, policy) { first -= 1 }
+  while is_active(history, last + 1, policy) { last += 1 }
   if last - first + 1 < least_spell_hours { return none }
   Spell { first, last }
 }
 
 spec fn is_spell(history: History, spell: Spell, policy: Policy) -> Bool {
   spell.last - spell.first >= 2
-    and (every hour in spell.first..=spell.last { is_raised(history, hour, policy) })
-    and not is_raised(history, spell.first - 1, policy)
-    and not is_raised(history, spell.last + 1, policy)
+    and (every hour in spell.first..=spell.last { is_active(history, hour, policy) })
+    and not is_active(history, spell.first - 1, policy)
+    and not is_active(history, spell.last + 1, policy)
 }
 
-spec fn is_in_three_raised_hours(history: History, hour: Hour, policy: Policy) -> Bool {
+spec fn is_in_a_spell(history: History, hour: Hour, policy: Policy) -> Bool {
+  opaque
+
   any first in hour - 2..=hour {
-    is_raised(history, first, policy)
-      and is_raised(history, first + 1, policy)
-      and is_raised(history, first + 2, policy)
+    is_active(history, first, policy)
+      and is_active(history, first + 1, policy)
+      and is_active(history, first + 2, policy)
   }
 }
 
@@ -207,12 +236,18 @@ fn closing_spell(history: History, hours: [Hour], policy: Policy) -> Spell? {
 
 // Judges the hours of a download, which has to be in the history already.
 pub fn assess(history: History, hours: [Hour], policy: Policy) -> Verdict {
-  // With too few baseline days in every hour she's not yet assessable, whatever she did.
+  // With too few baseline days in every hour she's not yet assessable, whatever she did, unless
+  // she's flagged on other hours that have enough.
   spec has_no_baseline = not hours.is_empty() and every hour in hours {
     earlier_rates(history, hour, policy.window).size < policy.min_days
   }
 
-  claim if has_no_baseline { result is :not_yet_assessable(_) }
+  claim if has_no_baseline { result is :not_yet_assessable(_) | :in_heat(_) }
+  claim if result is :in_heat(spells) {
+    every spell in spells {
+      earlier_rates(history, spell.first, policy.window).size >= policy.min_days
+    }
+  }
 
   // She's only told so for that, or for a blind spot, and she's given the download's count.
   claim if result is :not_yet_assessable(days) {
@@ -234,7 +269,7 @@ pub fn assess(history: History, hours: [Hour], policy: Policy) -> Verdict {
     }
   }
 
-  // She's flagged only for whole runs of three or more raised hours that reach into the download.
+  // She's flagged only for whole runs of three or more active hours that reach into the download.
   claim if result is :in_heat(spells) {
     not spells.is_empty() and every spell in spells {
       is_spell(history, spell, policy) and any hour in hours { spell.first <= hour <= spell.last }
@@ -243,20 +278,8 @@ pub fn assess(history: History, hours: [Hour], policy: Policy) -> Verdict {
 
   // No such run is missed.
   claim every hour in hours {
-    if is_in_three_raised_hours(history, hour, policy) {
+    if is_in_a_spell(history, hour, policy) {
       result is :in_heat(spells) and any spell in spells { spell.first <= hour <= spell.last }
-    }
-  }
-
-  // One hour never hides a heat or splits it, whatever is wrong with that hour.
-  claim every hour in hours {
-    every middle in hour - 2..=hour + 2 {
-      if every other in middle - 2..=middle + 2 {
-        other == middle or is_raised(history, other, policy)
-      } {
-        result is :in_heat(spells)
-          and any spell in spells { spell.first <= middle - 2 and middle + 2 <= spell.last }
-      }
     }
   }
 
@@ -291,14 +314,14 @@ pub fn assess(history: History, hours: [Hour], policy: Policy) -> Verdict {
 
 // Whether one of the seven hours before this one is in a spell, so that at most six lie between.
 spec fn follows_a_spell(history: History, hour: Hour, policy: Policy) -> Bool {
-  any earlier in max(0, hour - 7)..hour { is_in_three_raised_hours(history, earlier, policy) }
+  any earlier in max(0, hour - 7)..hour { is_in_a_spell(history, earlier, policy) }
 }
 
 // Whether `began` is in a spell that follows no other, and no long pause lies between it and
 // `hour`.
 spec fn is_start_of_heat(history: History, began: Hour, hour: Hour, policy: Policy) -> Bool {
   began <= hour
-    and is_in_three_raised_hours(history, began, policy)
+    and is_in_a_spell(history, began, policy)
     and not follows_a_spell(history, began, policy)
     and every later in began + 1..=hour { follows_a_spell(history, later, policy) }
 }
@@ -307,9 +330,9 @@ spec fn is_start_of_heat(history: History, began: Hour, hour: Hour, policy: Poli
 proof fn what_follows_a_spell(history: History, spell: Spell, hour: Hour, policy: Policy) {
   require is_spell(history, spell, policy), hour <= spell.last + 7
 
-  claim is_in_three_raised_hours(history, spell.first, policy)
+  claim is_in_a_spell(history, spell.first, policy)
   claim every later in spell.first + 1..=hour { follows_a_spell(history, later, policy) } by {
-    prove is_in_three_raised_hours(history, min(later - 1, spell.last), policy)
+    prove is_in_a_spell(history, min(later - 1, spell.last), policy)
   }
 }
 
@@ -345,19 +368,21 @@ fn start_of_heat(history: History, spell: Spell, policy: Policy) -> Hour {
 fn latest_spell(history: History, policy: Policy) -> Spell? {
   claim if result is some(spell) { is_spell(history, spell, policy) }
   claim every hour: Hour {
-    if is_in_three_raised_hours(history, hour, policy) {
-      result is some(spell) and hour <= spell.last
-    }
+    if is_in_a_spell(history, hour, policy) { result is some(spell) and hour <= spell.last }
   }
 
   hours = history.hours.keys().sorted()
   prove every hour: Hour {
-    if is_in_three_raised_hours(history, hour, policy) { hours.has(hour) }
+    if is_raised(history, hour, policy) { hours.has(hour) }
   }
 
   for index, hour in reverse hours {
-    invariant every later in hours[index..] { not is_in_three_raised_hours(history, later, policy) }
+    invariant every later in hours[index..] {
+      not (is_raised(history, later, policy) and is_in_a_spell(history, later, policy))
+    }
 
+    // A spell ends with a raised hour, so her many calm ones needn't have their neighbors tested.
+    if not is_raised(history, hour, policy) { continue }
     if spell_around(history, hour, policy) is some(spell) { return spell }
   }
 
@@ -368,7 +393,7 @@ fn latest_spell(history: History, policy: Policy) -> Spell? {
 spec fn is_latest_heat(history: History, found: Hour?, policy: Policy) -> Bool {
   (if found is some(began) { is_start_of_heat(history, began, began, policy) })
     and every hour: Hour {
-      if is_in_three_raised_hours(history, hour, policy) {
+      if is_in_a_spell(history, hour, policy) {
         found is some(began) and (hour <= began or is_start_of_heat(history, began, hour, policy))
       }
     }
@@ -429,4 +454,25 @@ pub proof fn a_plain_rise_is_raised(history: History, hour: Hour, policy: Policy
   claim if earlier.size >= policy.min_days and earlier.all(other => rate >= 2 * other) {
     is_raised(history, hour, policy)
   }
+}
+
+// One hour never hides a heat or splits it, whatever is wrong with that hour.
+pub proof fn one_hour_never_hides_a_heat(
+  history: History,
+  hours: [Hour],
+  policy: Policy,
+  middle: Hour,
+  hour: Hour,
+) {
+  require hours.has(hour), middle - 2 <= hour <= middle + 2
+  require is_raised(history, middle - 2, policy), is_raised(history, middle - 1, policy)
+  require is_raised(history, middle + 1, policy), is_raised(history, middle + 2, policy)
+
+  claim if assess(history, hours, policy) returns verdict {
+    verdict is :in_heat(spells)
+      and any spell in spells { spell.first <= middle - 2 and middle + 2 <= spell.last }
+  }
+
+  prove every other in middle - 2..=middle + 2 { is_active(history, other, policy) }
+  prove is_in_a_spell(history, hour, policy)
 }

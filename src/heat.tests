@@ -58,9 +58,9 @@ test "a spell that crosses into the next download is found whole, and is then ol
 
 test "separate spells come in order, even from unsorted hours" {
   var history = steady_cow(7, 200)
-  history.record([170, 171, 172, 174, 175, 176], 900)
+  history.record([170, 171, 172, 175, 176, 177], 900)
   expect assess(history, day(7).reversed(), policy)
-    == :in_heat([Spell { first: 170, last: 172 }, Spell { first: 174, last: 176 }])
+    == :in_heat([Spell { first: 170, last: 172 }, Spell { first: 175, last: 177 }])
 }
 
 test "a busy day in her baseline doesn't hide a heat" {
@@ -130,11 +130,12 @@ test "each day's download adds one baseline day, whatever minute they start at" 
   }
 }
 
-test "an hour with too little recording, or too few baseline days, splits a run" {
+test "an hour that can't be assessed splits a run, unless two on each side are raised" {
   var history = steady_cow(5, 200)
   is_short = each(true, false)
   history.record(day(6).filter(hour => is_short or hour != 146), 200)
-  history.record([168, 169, 171, 172], 900)
+  history.record([168], 200)
+  history.record([169, 171, 172], 900)
   history.add(Map.of_pairs([
     (170, Tally { steps: 900, recorded_ms: if is_short { 60_000 } else { hour_ms } }),
   ]))
@@ -142,6 +143,11 @@ test "an hour with too little recording, or too few baseline days, splits a run"
 
   history.record([173], 200)
   expect assess(history, day(7)[..6], policy) == :no_sign([168, 169, 171, 172, 173])
+
+  // The run then reaches into a download that has nothing but that hour.
+  history.record([168], 900)
+  expect assess(history, each(day(7)[..6], [170]), policy)
+    == :in_heat([Spell { first: 168, last: 172 }])
 }
 
 test "the hour that's watched is the latest, even from unsorted hours" {
@@ -175,7 +181,7 @@ test "spells are one heat with up to six hours between them, however many there 
 
 test "a shorter rise is no heat, and neither starts one nor links two" {
   var history = steady_cow(9, 200)
-  history.record([170, 171, 178, 179, 200, 201], 900)
+  history.record([169, 170, 178, 179, 200, 201], 900)
   expect start_of_latest_heat(history, policy) is none
 
   history.record([173, 174, 175], 900)

@@ -1209,7 +1209,7 @@ test "a download's pause doesn't hide a heat, then or when she's due" with scena
     write_file("0412.bin", january([28, 29], 300) + recording(six, six + 18, 15))
     expect run_with_diary(text, "2027-01-02 06:30", "0412.bin").stdout.contains("Worth watching")
 
-    rest = recording(six + 43, six + 60, 15) + january([31, 32], 300) + january([33], 70)
+    rest = recording(six + 43, six + 180, 15) + january([33], 70)
     write_file("0412.bin", rest)
     expect run_with_diary(text, "2027-01-02 12:00", "0412.bin") == CommandResult {
       stdout: flagged_report("2027-01-02 04:00 to 09:00", "inseminate now, until 2027-01-02 22:00"),

@@ -55,15 +55,16 @@ pub fn Entry.of_verdict(
   var entry = match verdict {
     :in_heat(spells) => {
       details = spells.map(spell => {
-        "{times_of(spell.first, spell.last, local)}, {pace_in(spell.hours(), history, policy)}"
+        pace = pace_in(spell.raised_hours(history, policy), history, policy)
+        "{times_of(spell.first, spell.last, local)}, {pace}"
       })
 
       Entry { cow, section: :in_heat, details }
     }
     :worth_watching(spell) => {
       since = local.format(date_and_time, start_of(spell.first))
-      detail = "raised since {since}, {pace_in(spell.hours(), history, policy)}"
-      Entry { cow, section: :watch, details: [detail] }
+      pace = pace_in(spell.raised_hours(history, policy), history, policy)
+      Entry { cow, section: :watch, details: ["raised since {since}, {pace}"] }
     }
     :not_yet_assessable(days) => Entry {
       cow,
