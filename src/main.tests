@@ -1241,6 +1241,41 @@ test "an hour that wasn't recorded doesn't split a run" with scenarios {
   })
 }
 
+test "the next download doesn't clear her while it's time to inseminate" with scenarios {
+  text = "2026-09-01 calved 412"
+  times = "2027-01-02 01:00 to 05:00"
+  with_tool(() => {
+    save_baseline(List.filled_by(12, hour => hour))
+    write_file("0412.bin", january([25, 26, 27, 28], 300) + january([29], 70))
+    expect run_with_diary(text, "2027-01-02 06:00", "0412.bin")
+      == CommandResult { stdout: flagged_report(times, "inseminate 2027-01-02 07:00 to 19:00") }
+
+    write_file("0412.bin", january([30, 31, 32, 33, 34, 35], 70))
+    expect run_with_diary(text, "2027-01-02 12:00", "0412.bin")
+      == CommandResult { stdout: flagged_report(times, "inseminate now, until 2027-01-02 19:00") }
+
+    // It takes no diary, and the time now makes no difference.
+    expect run_command("--history herd --min-days 1 --now '2027-03-01 12:00' 0412.bin").stdout
+      == "Likely in heat: 1 cow\n  0412  {times}, 900 steps an hour against her usual 210\n"
+  })
+}
+
+test "a heat's 18th hour flags her, even with no baseline, and its 19th doesn't" with scenarios {
+  with_tool(() => {
+    write_heat_with_a_gap()
+    write_file("b/0412.bin", january([44], 70))
+    write_file("c/0412.bin", january([45], 70))
+    expect run_command("--history herd a/0412.bin").exit_code == 0
+
+    stdout = flagged_report("2027-01-02 03:00 to 08:00", "inseminate now, until 2027-01-02 21:00")
+    expect run_with_diary("2026-09-01 calved 412", "2027-01-02 20:59", "b/0412.bin")
+      == CommandResult { stdout }
+    expect run_command("--history herd --min-days 1 c/0412.bin") == CommandResult {
+      stdout: "Likely in heat: 0 cows\nNot yet assessable: 1 cow\n  0412  0 of 1 baseline days\n",
+    }
+  })
+}
+
 // Leaves a cow with a history, and two more downloads that aren't in it yet.
 fn prepare_downloads() {
   for day, folder in ["mon", "tue", "wed"] {
