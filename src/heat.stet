@@ -283,6 +283,15 @@ pub fn assess(history: History, hours: [Hour], policy: Policy) -> Verdict {
     }
   }
 
+  // While there may still be time to inseminate her, she's flagged.
+  claim every last in hours {
+    if is_last_that_counts(history, hours, last) {
+      every began in max(0, last - 17)..=last {
+        if begins_a_heat(history, began, policy) { result is :in_heat(_) }
+      }
+    }
+  }
+
   // A cow that was busy when the download ended is never cleared, or passed over for few hours.
   claim every last in hours {
     if is_last_that_counts(history, hours, last) and is_raised(history, last, policy) {
@@ -317,12 +326,14 @@ spec fn follows_a_spell(history: History, hour: Hour, policy: Policy) -> Bool {
   any earlier in max(0, hour - 7)..hour { is_in_a_spell(history, earlier, policy) }
 }
 
-// Whether `began` is in a spell that follows no other, and no long pause lies between it and
-// `hour`.
+spec fn begins_a_heat(history: History, hour: Hour, policy: Policy) -> Bool {
+  is_in_a_spell(history, hour, policy) and not follows_a_spell(history, hour, policy)
+}
+
+// Whether `began` begins a heat, and no long pause lies between it and `hour`.
 spec fn is_start_of_heat(history: History, began: Hour, hour: Hour, policy: Policy) -> Bool {
   began <= hour
-    and is_in_a_spell(history, began, policy)
-    and not follows_a_spell(history, began, policy)
+    and begins_a_heat(history, began, policy)
     and every later in began + 1..=hour { follows_a_spell(history, later, policy) }
 }
 

@@ -114,7 +114,12 @@ fn Cow.long_runs(self, rules: Rules) -> List<List<Int>> {
 }
 
 fn Cow.listed_runs(self, rules: Rules) -> List<List<Int>> {
-  @long_runs(rules).filter(run => run.any(hour => @hours.has(hour)))
+  reaching = @long_runs(rules).filter(run => run.any(hour => @hours.has(hour)))
+  if not reaching.is_empty() { return reaching }
+  last = @hours.filter(hour => @rate(hour) is not none).max() else return []
+  heats = @heats(rules)
+  heat = heats.last_where(hours => hours[0] <= last < hours[0] + 18) else return []
+  runs(heat)
 }
 
 // Her section's title, and her verdict's lines in it.
