@@ -19,6 +19,7 @@ None.
 13. A diary line that's about a numbered cow counts for her, with or without her leading zeros.
 14. Names that differ in anything but leading zeros are never taken for the same cow.
 15. No diary that I give is passed over, and no line counts for two files in one run.
+16. A cow is never cleared by a download whose last hour that counts is in the first 18 hours of her heat.
 
 ## Other rules
 - The motion signal is the upward part of the acceleration that's left without gravity. The filter's time constant is 2 s, and the thresholds are 0.05 g and 0.15 g. They aren't options, since counts made with different ones can't be compared.
@@ -33,6 +34,7 @@ None.
 - Baseline days are counted for each hour: they're the days in the window on which that hour counts. Of an even number of days, the median is the higher of the middle two.
 - The hours that have enough baseline days can flag her, whatever the others have. One or two in a row that have too few are just left out.
 - An hour that joins two raised hours on each side may be missing from every download, and those four may be from any downloads. It doesn't count as raised itself, so two such hours are never side by side. A download that has only that hour of the run still flags her.
+- When she's flagged for a recent heat, all of its saved runs are listed, even ones after an old download that's read again. The download's own hours need no baseline days for that, but one with no hour that counts can't flag her this way.
 - For the report's count of baseline days, each three hours in a row that count in the download get the highest of their counts, and the lowest of those is given. If there are no such three, it's the highest of any hour. A cow that isn't flagged is not yet assessable if that's under the minimum.
 - Hours are UTC hours, so after the clocks change, a cow's routine is an hour out from her baseline for a few days.
 - A download may start at any time and be of any length. Its hours are assessed whatever today's date is.

@@ -3,10 +3,11 @@
 import zone { Zone }
 import ./activity { Hour, start_of }
 import ./diary { Day, Diary, Event, Latest, Line, day_of }
+import ./heat { fertile_hours }
 
 // The time to inseminate, counted from the start of her heat.
 const time_starts = 6h
-const time_is_over = 18h
+const time_is_over = 1h * fertile_hours
 
 // The days on which she's due, counted from her latest service or heat.
 const first_due_day = 18

@@ -9,6 +9,9 @@ pub const least_spell_hours = 3
 // Spells with no more hours than this between them are one heat.
 const longest_pause_hours = 6
 
+// How long after a heat began the time to inseminate is over.
+pub const fertile_hours = 18
+
 // At night her usual rate is so low that getting up for a drink would double it.
 const least_rise: Rate = 100
 
@@ -115,7 +118,7 @@ fn spell_around(history: History, hour: Hour, policy: Policy) -> Spell? {
   }
 
   claim if result is some(spell) {
-    is_raised(history, spell.first, policy) and is_raised(history, spell.last, policy)
+    every other in spell.first..=spell.last { is_in_a_spell(history, other, policy) }
   }
 
   claim (result is not none) == is_in_a_spell(history, hour, policy)
@@ -130,6 +133,8 @@ fn spell_around(history: History, hour: Hour, policy: Policy) -> Spell? {
 
 spec fn is_spell(history: History, spell: Spell, policy: Policy) -> Bool {
   spell.last - spell.first >= 2
+    and is_raised(history, spell.first, policy)
+    and is_raised(history, spell.last, policy)
     and (every hour in spell.first..=spell.last { is_active(history, hour, policy) })
     and not is_active(history, spell.first - 1, policy)
     and not is_active(history, spell.last + 1, policy)
@@ -210,6 +215,14 @@ spec fn is_last_that_counts(history: History, hours: [Hour], last: Hour) -> Bool
     and every hour in hours { hour <= last or rate_at(history, hour) is none }
 }
 
+fn last_that_counts(history: History, hours: [Hour]) -> Hour? {
+  claim every last: Hour {
+    (result == last) == is_last_that_counts(history, hours, last)
+  }
+
+  hours.filter(hour => rate_at(history, hour) is not none).max()
+}
+
 // Whether the spell is all of the raised hours in a row that end with the last hour that counts.
 spec fn is_closing_spell(history: History, hours: [Hour], spell: Spell, policy: Policy) -> Bool {
   is_last_that_counts(history, hours, spell.last)
@@ -227,7 +240,7 @@ fn closing_spell(history: History, hours: [Hour], policy: Policy) -> Spell? {
     }
   }
 
-  last = try hours.filter(hour => rate_at(history, hour) is not none).max()
+  last = try last_that_counts(history, hours)
   if not is_raised(history, last, policy) { return none }
   var first = last
   while is_raised(history, first - 1, policy) { first -= 1 }
@@ -269,14 +282,21 @@ pub fn assess(history: History, hours: [Hour], policy: Policy) -> Verdict {
     }
   }
 
-  // She's flagged only for whole runs of three or more active hours that reach into the download.
+  // She's flagged only for whole runs of three or more active hours. They reach into the download,
+  // or if none does, they're those of the recent heat at its last hour that counts.
+  claim result.has_real_spells(history, policy)
   claim if result is :in_heat(spells) {
-    not spells.is_empty() and every spell in spells {
-      is_spell(history, spell, policy) and any hour in hours { spell.first <= hour <= spell.last }
+    if any hour in hours { is_in_a_spell(history, hour, policy) } {
+      every spell in spells {
+        any hour in hours { spell.first <= hour <= spell.last }
+      }
+    } else {
+      last_that_counts(history, hours) is some(last)
+        and is_recent_heat(history, spells, last, policy)
     }
   }
 
-  // No such run is missed.
+  // No run that reaches into the download is missed.
   claim every hour in hours {
     if is_in_a_spell(history, hour, policy) {
       result is :in_heat(spells) and any spell in spells { spell.first <= hour <= spell.last }
@@ -312,6 +332,10 @@ pub fn assess(history: History, hours: [Hour], policy: Policy) -> Verdict {
   var spells = hours.sorted().filter_map(hour => spell_around(history, hour, policy))
   spells.dedup()
   if not spells.is_empty() { return :in_heat(spells) }
+  if last_that_counts(history, hours) is some(last)
+      and recent_heat(history, last, policy) is some(recent) {
+    return :in_heat(recent)
+  }
 
   days = baseline_days(history, hours, policy.window) else return :too_little_recorded
   if days < policy.min_days { return :not_yet_assessable(days) }
@@ -376,6 +400,91 @@ fn start_of_heat(history: History, spell: Spell, policy: Policy) -> Hour {
   began
 }
 
+// Whether `next` is the first spell after this one, and at most six hours lie between them.
+spec fn is_next_in_heat(history: History, spell: Spell, next: Spell, policy: Policy) -> Bool {
+  spell.last < next.first <= spell.last + 7
+    and every hour in spell.last + 1..next.first { not is_in_a_spell(history, hour, policy) }
+}
+
+spec fn ends_a_heat(history: History, spell: Spell, policy: Policy) -> Bool {
+  every hour: Hour {
+    if spell.last < hour <= spell.last + 7 { not is_in_a_spell(history, hour, policy) }
+  }
+}
+
+// Returns the next spell of this one's heat, if it has another.
+fn spell_shortly_after(history: History, spell: Spell, policy: Policy) -> Spell? {
+  proved require is_spell(history, spell, policy)
+
+  claim match result {
+    some(next) => is_spell(history, next, policy) and is_next_in_heat(history, spell, next, policy)
+    none => ends_a_heat(history, spell, policy)
+  }
+
+  for later in spell.last + 1..spell.last + 2 + longest_pause_hours {
+    if spell_around(history, try Hour.of(later), policy) is some(next) { return next }
+  }
+
+  none
+}
+
+// Whether these are all of one heat's spells, in order.
+spec fn is_whole_heat(history: History, spells: [Spell], policy: Policy) -> Bool {
+  spells.size > 0
+    and (every spell in spells { is_spell(history, spell, policy) })
+    and begins_a_heat(history, spells[0].first, policy)
+    and (every index in 1..spells.size {
+      is_next_in_heat(history, spells[index - 1], spells[index], policy)
+    })
+    and ends_a_heat(history, spells[spells.size - 1], policy)
+}
+
+fn spells_of_heat(history: History, first: Spell, policy: Policy) -> List<Spell> {
+  proved require is_spell(history, first, policy) and begins_a_heat(history, first.first, policy)
+
+  claim is_whole_heat(history, result, policy) and result[0] == first
+
+  var spells: List<Spell> = [first]
+  while spell_shortly_after(history, spells[spells.size - 1], policy) is some(next) {
+    invariant spells.size > 0 and spells[0] == first
+    invariant every spell in spells { is_spell(history, spell, policy) }
+    invariant every index in 1..spells.size {
+      is_next_in_heat(history, spells[index - 1], spells[index], policy)
+    }
+
+    spells.push(next)
+  }
+
+  spells
+}
+
+// Whether they're the later of any heats that have this among their first 18 hours.
+spec fn is_recent_heat(history: History, spells: [Spell], hour: Hour, policy: Policy) -> Bool {
+  is_whole_heat(history, spells, policy)
+    and spells[0].first <= hour < spells[0].first + 18
+    and every later in spells[0].first + 1..=hour { not begins_a_heat(history, later, policy) }
+}
+
+// Returns the spells of the latest heat whose fertile hours include this one. Some may come after
+// it, if an old download is read again.
+fn recent_heat(history: History, hour: Hour, policy: Policy) -> List<Spell>? {
+  claim match result {
+    some(spells) => is_recent_heat(history, spells, hour, policy)
+    none => every began in max(0, hour - 17)..=hour { not begins_a_heat(history, began, policy) }
+  }
+
+  for began in reverse max(0, hour + 1 - fertile_hours)..hour + 1 {
+    first = spell_around(history, began, policy) else continue
+    if spell_shortly_before(history, began, policy) is none {
+      proof what_follows_a_spell(history, first, began, policy)
+      prove first.first == began
+      return spells_of_heat(history, first, policy)
+    }
+  }
+
+  none
+}
+
 fn latest_spell(history: History, policy: Policy) -> Spell? {
   claim if result is some(spell) { is_spell(history, spell, policy) }
   claim every hour: Hour {
@@ -384,7 +493,11 @@ fn latest_spell(history: History, policy: Policy) -> Spell? {
 
   hours = history.hours.keys().sorted()
   prove every hour: Hour {
-    if is_raised(history, hour, policy) { hours.has(hour) }
+    if is_in_a_spell(history, hour, policy) {
+      spell_around(history, hour, policy) is some(spell)
+        and hours.has(spell.last)
+        and is_in_a_spell(history, spell.last, policy)
+    }
   }
 
   for index, hour in reverse hours {

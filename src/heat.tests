@@ -179,6 +179,33 @@ test "spells are one heat with up to six hours between them, however many there 
   expect start_of_latest_heat(history, policy) == began
 }
 
+test "a download that no spell reaches is flagged for the later of two recent heats" {
+  var history = steady_cow(9, 200)
+  history.record([180, 181, 182, 190, 191, 192], 900)
+  (last, first) = each((183, 180), (189, 180), (193, 190), (197, 190), (207, 190))
+  expect assess(history, [last], policy) == :in_heat([Spell { first, last: first + 2 }])
+  expect assess(history, [each(179, 208)], policy) == :too_little_recorded
+}
+
+test "all of a recent heat's spells are listed, and its hours count from the first" {
+  var history = steady_cow(9, 200)
+  firsts = [180, 189, 198, 207]
+  for first in firsts { history.record([first, first + 1, first + 2], 900) }
+  expect assess(history, [each(183, 197)], policy)
+    == :in_heat(firsts.map(first => Spell { first, last: first + 2 }))
+  expect assess(history, [201, 202, 203], policy) == :no_sign([201, 202, 203])
+
+  // A spell that reaches into the download is still listed alone.
+  expect assess(history, [191, 192], policy) == :in_heat([Spell { first: 189, last: 191 }])
+}
+
+test "a recent heat goes by the last hour that counts, and outranks a new rise" {
+  var history = steady_cow(7, 200)
+  history.record([180, 181, 182, 190], 900)
+  history.add(Map.of_pairs([(198, Tally { recorded_ms: 60_000 })]))
+  expect assess(history, [198, 190], policy) == :in_heat([Spell { first: 180, last: 182 }])
+}
+
 test "a shorter rise is no heat, and neither starts one nor links two" {
   var history = steady_cow(9, 200)
   history.record([169, 170, 178, 179, 200, 201], 900)
