@@ -1276,6 +1276,35 @@ test "a heat's 18th hour flags her, even with no baseline, and its 19th doesn't"
   })
 }
 
+test "a reset clock, or a lost first byte, is damage at offset 0" with scenarios {
+  with_tool(() => {
+    write_file("0230.bin", standing(9))
+    write_file("0412.bin", standing(9)[1..])
+    write_file("0555.bin", minute(256, 15))
+    expect run_command("--history herd --min-days 1 0230.bin 0412.bin 0555.bin") == CommandResult {
+      exit_code: 1,
+      stdout: """
+        Likely in heat: 0 cows
+        Not assessed: 2 cows
+          0412  too few hours were recorded
+                part of her file couldn't be used
+          0555  too few hours were recorded
+                part of her file couldn't be used
+        Not yet assessable: 1 cow
+          0230  0 of 1 baseline days
+
+        """,
+      stderr: """
+        collar: 0412.bin: reading ended at byte offset 0: the record's time is impossible
+        collar: 0412.bin: the file has no recorded time
+        collar: 0555.bin: reading ended at byte offset 0: the record's time is impossible
+        collar: 0555.bin: the file has no recorded time
+
+        """,
+    }
+  })
+}
+
 // Leaves a cow with a history, and two more downloads that aren't in it yet.
 fn prepare_downloads() {
   for day, folder in ["mon", "tue", "wed"] {
