@@ -134,6 +134,9 @@ fn moment_of(text: Str, local: Zone) -> Moment {
 
 // Adds a download's hours to the cow's saved history, and returns the whole of it.
 fn save_download(folder: Path, cow: Str, hours: Map<Hour, Tally>) -> History {
+  // No hour from before 2020 is ever added. The first of that year is hour 438,288.
+  proved require every hour, _ in hours { hour >= 438_288 }
+
   claim if succeeds { result.cow == cow }
 
   var updated = History.new(cow)
