@@ -20,12 +20,13 @@ None.
 14. Names that differ in anything but leading zeros are never taken for the same cow.
 15. No diary that I give is passed over, and no line counts for two files in one run.
 16. A cow is never cleared by a download whose last hour that counts is in the first 18 hours of her heat.
+17. No hour from before 2020 is ever added to a history.
 
 ## Other rules
 - The motion signal is the upward part of the acceleration that's left without gravity. The filter's time constant is 2 s, and the thresholds are 0.05 g and 0.15 g. They aren't options, since counts made with different ones can't be compared.
 - A gap of over a second, or a clock that goes back to a time that isn't skipped, is a break. It isn't recorded time, and the filter and the step detector start afresh after it.
 - A wrong length shows as bytes left over at a file's end, or as an impossible timestamp after it. Reading ends there, and for a timestamp the message also gives the offset of the record before it, which is the likely culprit.
-- A timestamp is impossible if it's over 366 days from the one before, or in the year 9999 or later. The records before a damaged one are still used. That goes for a repeat from over 366 days back too, since rule 5 comes before rule 9.
+- A timestamp is impossible if it's over 366 days from the one before, before 2020 UTC, or in the year 9999 or later. The records before a damaged one are still used. That goes for a repeat from over 366 days back too, since rule 5 comes before rule 9.
 - A record with a reading that's infinite or not a number is skipped and reported, and reading goes on.
 - So is a record if one that's already been used from that file is in the same UTC hour, and has the same time or a later one. Standard error counts the two kinds apart, and a record of both kinds counts as the first. A skipped record makes no break.
 - An hour with no recorded time isn't part of a download, and isn't saved. A file with none at all is named on standard error, but that alone adds no line to her entry.
@@ -43,7 +44,7 @@ None.
 - If a download has no recorded time outside still stretches, or if the cow has a baseline but is neither flagged nor worth watching and fewer than three hours can be assessed, she's listed as "Not assessed". A cow with no file is only listed if she's in the diary.
 - Where two downloads share an hour, the one that recorded more of it is kept, or on a tie the one that was read last.
 - Two files for one cow in the same run are refused, and the message has the second one's name for her. A file's cow is its name without the folder and the last extension. Histories go by that exact name, zeros and all, so her baseline starts again if its padding changes.
-- A history is FOLDER/COW.history, and is never trimmed. One that's damaged or is another cow's is reported and left alone. Removing it starts her baseline again.
+- A history is FOLDER/COW.history, and is never trimmed, even of hours from before 2020. One that's damaged or is another cow's is reported and left alone. Removing it starts her baseline again.
 - A history has a checksum. One that was saved without a checksum is accepted if it can be decoded, and gains one when it's next saved.
 - A diary line's date is written as 2026-12-18, and its event in lower case. One or more spaces separate the parts, and a tab doesn't. Spaces inside a name are kept. The white space that's ignored at either end includes Unicode's, such as a no-break space.
 - Inside a name too, white space includes Unicode's. A file's name may be one that the diary refuses, such as "12 Daisy.bin". She's assessed, but can't be in the diary until it's renamed.

@@ -13,7 +13,8 @@ pub const hour_ms = 3_600_000
 // Collars log many times a second, so a longer silence than this is a break in the recording.
 const longest_interval_ms = 1000
 
-// Hours since 1970 UTC. Unlike local hours, these never skip or repeat.
+// Hours since 1970 UTC. Unlike local hours, these never skip or repeat. They don't begin at 2020,
+// as a record's time does, since a saved history may hold earlier ones.
 pub type Hour = Int where 0 <= it < records.end_of_time_ms / hour_ms
 
 pub fn start_of(hour: Int) -> Moment { Moment.from_ms(hour * hour_ms) }
@@ -83,6 +84,8 @@ pub fn measure(file: [u8]) -> Download {
     }
   }
 
+  claim every hour, _ in result.hours { hour * hour_ms >= records.start_of_time_ms }
+
   // Whatever wasn't used is reported.
   claim result.not_finite_records == not_finite_count(file, readable)
   claim result.not_finite_records + result.repeated_records == readable - all_usable.size
@@ -105,7 +108,9 @@ pub fn measure(file: [u8]) -> Download {
     }
 
     invariant every hour: Hour { is_tally_of(hours.get(hour), usable(file, index), hour) }
-    invariant every _, tally in hours { tally.recorded_ms > 0 }
+    invariant every hour, tally in hours {
+      tally.recorded_ms > 0 and hour * hour_ms >= records.start_of_time_ms
+    }
 
     record = records.record_at(file, index)
     if not record.acceleration.is_finite() {

@@ -138,11 +138,14 @@ test "cows whose names differ only in case have their own histories" with scenar
 test "a download with no recorded time is a fault, isn't assessed, and adds no hour"
     with scenarios {
   has_baseline = each(false, true)
-  (file, has_repeats) = each(
-    (List.filled(14_000, u8(0)), true),
-    (concat(List.filled(1000, record(midnight, upright))), true),
-    (record(midnight, upright) + record(midnight + 60_000, upright), false),
-    (List<u8>(), false),
+  (file, fault) = each(
+    (List.filled(14_000, u8(0)), "reading ended at byte offset 0: the record's time is impossible"),
+    (
+      concat(List.filled(1000, record(midnight, upright))),
+      "skipped 999 records with a repeated or earlier time",
+    ),
+    (record(midnight, upright) + record(midnight + 60_000, upright), ""),
+    (List<u8>(), ""),
   )
 
   with_tool(() => {
@@ -152,17 +155,12 @@ test "a download with no recorded time is a fault, isn't assessed, and adds no h
     saved = read_file_bytes("herd/a.history")
 
     write_file("a.bin", file)
-    note = if has_repeats { "     part of her file couldn't be used\n" } else { "" }
-    skipped = if has_repeats {
-      "collar: a.bin: skipped 999 records with a repeated or earlier time\n"
-    } else {
-      ""
-    }
-
+    note = if fault == "" { "" } else { "     part of her file couldn't be used\n" }
+    unused = if fault == "" { "" } else { "collar: a.bin: {fault}\n" }
     expect run_command(command) == CommandResult {
       exit_code: 1,
       stdout: "Likely in heat: 0 cows\nNot assessed: 1 cow\n  a  too few hours were recorded\n{note}",
-      stderr: "{skipped}collar: a.bin: the file has no recorded time\n",
+      stderr: "{unused}collar: a.bin: the file has no recorded time\n",
     }
 
     expect read_file_bytes("herd/a.history") == saved
@@ -1302,6 +1300,20 @@ test "a reset clock, or a lost first byte, is damage at offset 0" with scenarios
 
         """,
     }
+
+    expect history.load("0555", read_file_bytes("herd/0555.history")).hours.is_empty()
+  })
+}
+
+test "a history that already has hours from 1970 keeps them, and is still added to" with scenarios {
+  with_tool(() => {
+    write_history([-20_825, -1], 180)
+    write_file("a.bin", download(0, 0, [3, 3, 3]))
+    result = run_command("--history herd --min-days 1 a.bin")
+    expect result.exit_code == 0 and result.stdout.contains("No sign of heat")
+
+    saved = history.load("a", read_file_bytes("herd/a.history"))
+    expect saved.hours.size == 9 and saved.hours.has(0)
   })
 }
 

@@ -5,13 +5,16 @@ import ./vec3 { Vec3 }
 
 pub const record_size = 14
 
+// The start of 2020. An earlier time comes from a clock that's been reset, or from damage.
+pub const start_of_time_ms = 1_577_836_800_000
+
 // The start of the year 9999, so that every hour can be shown as a date in any time zone.
 pub const end_of_time_ms = 253_370_764_800_000
 
 // Reading a timestamp from the wrong offset moves it by decades, which no collar's pause explains.
 const longest_pause_ms = 366 * 24 * 3_600_000
 
-pub type Milliseconds = Int where 0 <= it < end_of_time_ms
+pub type Milliseconds = Int where start_of_time_ms <= it < end_of_time_ms
 pub data Record { time: Milliseconds, acceleration: Vec3 }
 
 // Why a file's reading ended early, and the byte offset of the first record that wasn't read.
@@ -41,11 +44,11 @@ spec fn half_float(file: [u8], at: Int) -> F64 {
     .to_f32()
 }
 
-// Whether the record is whole, and its time is before the year 9999 and within 366 days of the
-// last.
+// Whether the record is whole, and its time is in the years 2020 to 9998 and within 366 days of
+// the last.
 pub spec fn is_readable(file: [u8], index: Int) -> Bool {
   0 <= index < file.size / 14
-    and timestamp(file, index) < 253_370_764_800_000
+    and 1_577_836_800_000 <= timestamp(file, index) < 253_370_764_800_000
     and (index == 0
       or (timestamp(file, index) - timestamp(file, index - 1)).abs() <= 31_622_400_000)
 }
@@ -54,7 +57,7 @@ pub spec fn is_readable(file: [u8], index: Int) -> Bool {
 pub spec fn decoded(file: [u8], index: Int) -> Record {
   at = 14 * index
   Record {
-    time: Milliseconds.of(timestamp(file, index)) else 0,
+    time: Milliseconds.of(timestamp(file, index)) else start_of_time_ms,
     acceleration: Vec3 {
       x: half_float(file, at + 8),
       y: half_float(file, at + 10),

@@ -58,6 +58,14 @@ test "a time after the calendar's end is impossible" {
   expect survey(record(end_of_time_ms, upright)).0 == 0
 }
 
+test "a time before 2020 is impossible, even just after one that isn't" {
+  first = record(1_577_836_800_000, upright)
+  early = record(each(0, 1_577_836_799_999), upright)
+  expect survey(first) == (1, none)
+  expect survey(early + first) == (0, Damage { offset: 0, fault: :impossible_time })
+  expect survey(first + early + first) == (1, Damage { offset: 14, fault: :impossible_time })
+}
+
 test "every record that the survey counts can be decoded" (tail: List<u8>) {
   file = standing(2) + tail
   (count, _) = survey(file)
