@@ -391,8 +391,12 @@ fn start_of_heat(history: History, spell: Spell, policy: Policy) -> Hour {
 
   claim is_start_of_heat(history, result, spell.last, policy)
 
+  proof what_follows_a_spell(history, spell, spell.last, policy)
   var began = spell.first
   while spell_shortly_before(history, began, policy) is some(earlier) {
+    invariant began <= spell.last and is_in_a_spell(history, began, policy)
+    invariant every later in began + 1..=spell.last { follows_a_spell(history, later, policy) }
+
     proof what_follows_a_spell(history, earlier, began, policy)
     began = earlier.first
   }
