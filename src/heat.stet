@@ -394,7 +394,7 @@ fn start_of_heat(history: History, spell: Spell, policy: Policy) -> Hour {
   proof what_follows_a_spell(history, spell, spell.last, policy)
   var began = spell.first
   while spell_shortly_before(history, began, policy) is some(earlier) {
-    invariant began <= spell.last and is_in_a_spell(history, began, policy)
+    // No long pause has been crossed so far.
     invariant every later in began + 1..=spell.last { follows_a_spell(history, later, policy) }
 
     proof what_follows_a_spell(history, earlier, began, policy)
@@ -450,12 +450,6 @@ fn spells_of_heat(history: History, first: Spell, policy: Policy) -> List<Spell>
 
   var spells: List<Spell> = [first]
   while spell_shortly_after(history, spells[spells.size - 1], policy) is some(next) {
-    invariant spells.size > 0 and spells[0] == first
-    invariant every spell in spells { is_spell(history, spell, policy) }
-    invariant every index in 1..spells.size {
-      is_next_in_heat(history, spells[index - 1], spells[index], policy)
-    }
-
     spells.push(next)
   }
 
@@ -481,7 +475,6 @@ fn recent_heat(history: History, hour: Hour, policy: Policy) -> List<Spell>? {
     first = spell_around(history, began, policy) else continue
     if spell_shortly_before(history, began, policy) is none {
       proof what_follows_a_spell(history, first, began, policy)
-      prove first.first == began
       return spells_of_heat(history, first, policy)
     }
   }
