@@ -150,6 +150,29 @@ spec fn is_in_a_spell(history: History, hour: Hour, policy: Policy) -> Bool {
   }
 }
 
+// Returns the spells that these hours, which are in order, are in. Each is only followed once.
+fn spells_reaching(history: History, hours: [Hour], policy: Policy) -> List<Spell> {
+  claim every spell in result {
+    is_spell(history, spell, policy) and any hour in hours {
+      spell.first <= hour <= spell.last and is_in_a_spell(history, hour, policy)
+    }
+  }
+
+  claim every hour in hours {
+    if is_in_a_spell(history, hour, policy) {
+      any spell in result { spell.first <= hour <= spell.last }
+    }
+  }
+
+  var spells = List<Spell>()
+  for hour in hours {
+    if spells.last() is some(last) and last.first <= hour <= last.last { continue }
+    if spell_around(history, hour, policy) is some(spell) { spells.push(spell) }
+  }
+
+  spells
+}
+
 // Whether this hour and the next two are in the download and count, so a heat could be in them.
 spec fn could_hold_a_heat(history: History, hours: [Hour], first: Hour) -> Bool {
   every hour in first..=first + 2 { rate_at(history, hour) is not none and hours.has(hour) }
@@ -329,8 +352,7 @@ pub fn assess(history: History, hours: [Hour], policy: Policy) -> Verdict {
 
   claim result.can_be_shown(history, policy)
 
-  var spells = hours.sorted().filter_map(hour => spell_around(history, hour, policy))
-  spells.dedup()
+  spells = spells_reaching(history, hours.sorted(), policy)
   if not spells.is_empty() { return :in_heat(spells) }
   if last_that_counts(history, hours) is some(last)
       and recent_heat(history, last, policy) is some(recent) {
