@@ -48,6 +48,16 @@ Due in heat: 1 cow
 END
 cmp before herd/0412.history
 
+# A download of her calm hours from 12:00 to 18:00 still has her heat. An hour is 504,000 bytes.
+mkdir afternoon
+head -c $((18 * 504000)) downloads/2027-01-08/0412.bin | tail -c $((6 * 504000)) > afternoon/0412.bin
+cp -R herd afternoon/herd
+"$PROGRAM" --history afternoon/herd afternoon/0412.bin > out
+diff - out <<'END'
+Likely in heat: 1 cow
+  0412  2027-01-08 02:00 to 10:00, 1042 steps an hour against her usual 223
+END
+
 # A day that a file has twice leaves her history as it was.
 mkdir twice
 cat downloads/2027-01-08/0412.bin downloads/2027-01-08/0412.bin > twice/0412.bin
