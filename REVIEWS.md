@@ -33,8 +33,10 @@ At the time, each followed the rules as they were written, and each could hurt. 
 - Known steps at 0.5 to 2 a second. They're counted within 1%, but 14% were missed when the collar flipped by 70 degrees every 7 s.
 - 500 cows with three years of history and a diary: 2 s, or 21 s with `--window 365`. One year-long file in which every hour of the last five months was raised took 99 s with `--window 365`, and 1 s with 60. I don't count that, since no real cow should walk so.
 
-### For the owner to decide
-Each follows the rules as they're written, and each could hurt. She usually walks 200 steps an hour, and 900 in heat. The day is 2027-01-08, and the exit code is 0 unless it's given.
+### For the owner to decide, all since decided
+The owner had 1 and 3 mended, and kept the rest as rules.
+
+At the time, each followed the rules as they were written, and each could hurt. She usually walks 200 steps an hour, and 900 in heat. The day is 2027-01-08, and the exit code is 0 unless it's given.
 1. **A pregnant cow can be told to inseminate, if her `in-calf` line is passed over.** With `2026-09-01 calved 412` in the diary, each of these gave "inseminate now":
    - `2026-12-01 in-calf 412 # vet`, or `412, 413`, or a tab or no-break space after the space before `412`. That's taken for another cow, who's listed as missing, with exit code 1. But one sold cow that's still in the diary gives that code on every run, so it's easy to miss.
    - `--diary vet.txt --diary farm.txt`, with the line in the first. Only the last is read, and nothing says so.
@@ -56,8 +58,10 @@ Each follows the rules as they're written, and each could hurt. She usually walk
 - A 4.5 GB file at 100 records a second (14 s and 4.5 GB of memory, with the right offset past 4 GiB), and 20 years of history (0.1 s).
 - A cow followed for three weeks after a heat, collars that aren't emptied, clocks that are reset or corrected, and records out of order.
 
-### For the owner to decide
-Each follows the rules as they're written, and each could hurt. She usually walks 200 steps an hour, and 900 in heat. The day is 2027-01-08 unless it's given, and the exit code is 0 but for the last.
+### For the owner to decide, all since decided
+The owner had 3, 6 and 7 mended, and kept the rest as rules.
+
+At the time, each followed the rules as they were written, and each could hurt. She usually walks 200 steps an hour, and 900 in heat. The day is 2027-01-08 unless it's given, and the exit code is 0 but for the last.
 1. **A cow that gets over being lame gets "inseminate now".** After four days at 200 steps an hour and six at 60, she walked her ordinary 200 on 2027-01-11. She was flagged from midnight, "against her usual 60", and the advice was "inseminate now".
 2. **A short walk is taken for a heat, and spoils the advice about the real one.**
    - She walked 450 steps an hour from 01:00 to 04:00, and was in heat from 10:00 on. At midnight she got "too late to inseminate since 2027-01-08 19:00". Without the walk, it's "inseminate now, until 2027-01-09 04:00".
