@@ -1,8 +1,5 @@
 # Notes
 
-## Open questions
-- **Should a comment be refused if it holds a rarer line break, such as a form feed or Unicode's line separator?** It isn't, since only the carriage return was asked for. An editor that shows one as a line's end could hide an `in-calf` line in the comment. In a name they're refused, as white space.
-
 ## Rules that must always hold
 1. A step counts only when the motion rises above the high threshold after it last fell below the low one, so noise near one threshold never counts twice.
 2. A cow is compared only with her own earlier days.
