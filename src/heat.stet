@@ -4,9 +4,9 @@ import ./baseline { Days, Rate, earlier_rates, rate_at, usual_rate }
 import ./history { History }
 
 // A shorter burst is more likely to be a walk to a new field, or a late milking.
-pub const least_spell_hours = 3
+pub const least_run_hours = 3
 
-// Spells with no more hours than this between them are one heat.
+// Runs with no more hours than this between them are one heat.
 const longest_pause_hours = 6
 
 // How long after a heat began the time to inseminate is over.
@@ -19,10 +19,10 @@ pub type Percent = Int where 1 <= it <= 1000
 
 pub data Policy { window: Days, min_days: Days, rise_percent: Percent }
 
-// A run of active hours.
-pub data Spell { first: Hour, last: Hour }
+// Three or more hours in a row that are each raised, or lie between two raised hours on each side.
+pub data Run { first: Hour, last: Hour }
 
-pub fn Spell.raised_hours(self, history: History, policy: Policy) -> List<Hour> {
+pub fn Run.raised_hours(self, history: History, policy: Policy) -> List<Hour> {
   claim every hour: Hour {
     result.has(hour) == (@first <= hour <= @last and is_raised(history, hour, policy))
   }
@@ -35,13 +35,13 @@ pub fn Spell.raised_hours(self, history: History, policy: Policy) -> List<Hour> 
   hours
 }
 
-spec fn Spell.can_be_shown(self, history: History, policy: Policy) -> Bool {
+spec fn Run.can_be_shown(self, history: History, policy: Policy) -> Bool {
   @first <= @last and is_raised(history, @first, policy)
 }
 
 pub type Verdict =
-  | in_heat(List<Spell>)
-  | worth_watching(Spell)
+  | in_heat(List<Run>)
+  | worth_watching(Run)
   | not_yet_assessable(baseline_days: Size)
   | too_little_recorded
   | no_sign(assessed: List<Hour>)
@@ -49,8 +49,8 @@ pub type Verdict =
 // Whether each part of the verdict has some hours, all with a pace and a baseline to show.
 pub spec fn Verdict.can_be_shown(self, history: History, policy: Policy) -> Bool {
   match self {
-    :in_heat(spells) => every spell in spells { spell.can_be_shown(history, policy) }
-    :worth_watching(spell) => spell.can_be_shown(history, policy)
+    :in_heat(runs) => every run in runs { run.can_be_shown(history, policy) }
+    :worth_watching(run) => run.can_be_shown(history, policy)
     :no_sign(hours) => hours.size > 0
       and every hour in hours { can_be_assessed(history, hour, policy) }
     :not_yet_assessable(_) | :too_little_recorded => true
@@ -96,9 +96,9 @@ fn is_raised(history: History, hour: Int, policy: Policy) -> Bool {
   rise >= least_rise and rise * 100 >= usual * policy.rise_percent
 }
 
-// An hour is active if it's raised, or if the two hours on each side of it are. She may have rested
-// in the middle of a heat, or her collar may have been paused.
-fn is_active(history: History, hour: Int, policy: Policy) -> Bool {
+// An hour can be in a run if it's raised, or if the two hours on each side of it are. She may have
+// rested in the middle of a heat, or her collar may have been paused.
+fn can_be_in_a_run(history: History, hour: Int, policy: Policy) -> Bool {
   claim result
     == (is_raised(history, hour, policy)
       or (Hour.of(hour) is not none and every other in hour - 2..=hour + 2 {
@@ -110,67 +110,66 @@ fn is_active(history: History, hour: Int, policy: Policy) -> Bool {
     or [-1, 1, -2, 2].all(step => is_raised(history, valid + step, policy))
 }
 
-// Returns the whole run of active hours that this one is in, if it's long enough. The run may reach
-// into her other downloads.
-fn spell_around(history: History, hour: Hour, policy: Policy) -> Spell? {
-  claim if result is some(spell) {
-    spell.first <= hour <= spell.last and is_spell(history, spell, policy)
+// Returns the whole run that this hour is in, if any. It may reach into her other downloads.
+fn run_around(history: History, hour: Hour, policy: Policy) -> Run? {
+  claim if result is some(run) {
+    run.first <= hour <= run.last and is_run(history, run, policy)
   }
 
-  claim if result is some(spell) {
-    every other in spell.first..=spell.last { is_in_a_spell(history, other, policy) }
+  claim if result is some(run) {
+    every other in run.first..=run.last { is_in_a_run(history, other, policy) }
   }
 
-  claim (result is not none) == is_in_a_spell(history, hour, policy)
+  claim (result is not none) == is_in_a_run(history, hour, policy)
 
-  if not is_active(history, hour, policy) { return none }
+  if not can_be_in_a_run(history, hour, policy) { return none }
   var first = hour, last = hour
-  while is_active(history, first - 1, policy) { first -= 1 }
-  while is_active(history, last + 1, policy) { last += 1 }
-  if last - first + 1 < least_spell_hours { return none }
-  Spell { first, last }
+  while can_be_in_a_run(history, first - 1, policy) { first -= 1 }
+  while can_be_in_a_run(history, last + 1, policy) { last += 1 }
+  if last - first + 1 < least_run_hours { return none }
+  Run { first, last }
 }
 
-spec fn is_spell(history: History, spell: Spell, policy: Policy) -> Bool {
-  spell.last - spell.first >= 2
-    and is_raised(history, spell.first, policy)
-    and is_raised(history, spell.last, policy)
-    and (every hour in spell.first..=spell.last { is_active(history, hour, policy) })
-    and not is_active(history, spell.first - 1, policy)
-    and not is_active(history, spell.last + 1, policy)
+spec fn is_run(history: History, run: Run, policy: Policy) -> Bool {
+  run.last - run.first >= 2
+    and is_raised(history, run.first, policy)
+    and is_raised(history, run.last, policy)
+    and (every hour in run.first..=run.last { can_be_in_a_run(history, hour, policy) })
+    and not can_be_in_a_run(history, run.first - 1, policy)
+    and not can_be_in_a_run(history, run.last + 1, policy)
 }
 
-spec fn is_in_a_spell(history: History, hour: Hour, policy: Policy) -> Bool {
+spec fn is_in_a_run(history: History, hour: Hour, policy: Policy) -> Bool {
   opaque
 
   any first in hour - 2..=hour {
-    is_active(history, first, policy)
-      and is_active(history, first + 1, policy)
-      and is_active(history, first + 2, policy)
+    can_be_in_a_run(history, first, policy)
+      and can_be_in_a_run(history, first + 1, policy)
+      and can_be_in_a_run(history, first + 2, policy)
   }
 }
 
-// Returns the spells that these hours, which are in order, are in. Each is only followed once.
-fn spells_reaching(history: History, hours: [Hour], policy: Policy) -> List<Spell> {
-  claim every spell in result {
-    is_spell(history, spell, policy) and any hour in hours {
-      spell.first <= hour <= spell.last and is_in_a_spell(history, hour, policy)
+// Returns the runs that these hours, which are in order, are in. Each is only followed once.
+fn runs_reaching(history: History, hours: [Hour], policy: Policy) -> List<Run> {
+  claim every run in result {
+    is_run(history, run, policy) and any hour in hours {
+      run.first <= hour <= run.last and is_in_a_run(history, hour, policy)
     }
   }
 
   claim every hour in hours {
-    if is_in_a_spell(history, hour, policy) {
-      any spell in result { spell.first <= hour <= spell.last }
+    if is_in_a_run(history, hour, policy) {
+      any run in result { run.first <= hour <= run.last }
     }
   }
 
-  var spells = List<Spell>()
+  var runs = List<Run>()
   for hour in hours {
-    if spells.last() is some(last) and last.first <= hour <= last.last { continue }
-    if spell_around(history, hour, policy) is some(spell) { spells.push(spell) }
+    if runs.last() is some(last) and last.first <= hour <= last.last { continue }
+    if run_around(history, hour, policy) is some(run) { runs.push(run) }
   }
 
-  spells
+  runs
 }
 
 // Whether this hour and the next two are in the download and count, so a heat could be in them.
@@ -201,7 +200,7 @@ fn days_for_heat_at(history: History, hours: [Hour], first: Hour, window: Days) 
   }
 
   var most: Size = 0
-  for hour in first..first + least_spell_hours {
+  for hour in first..first + least_run_hours {
     if rate_at(history, hour) is none or not hours.has(hour) { return none }
     most = max(most, earlier_rates(history, hour, window).size)
   }
@@ -246,17 +245,17 @@ fn last_that_counts(history: History, hours: [Hour]) -> Hour? {
   hours.filter(hour => rate_at(history, hour) is not none).max()
 }
 
-// Whether the spell is all of the raised hours in a row that end with the last hour that counts.
-spec fn is_closing_spell(history: History, hours: [Hour], spell: Spell, policy: Policy) -> Bool {
-  is_last_that_counts(history, hours, spell.last)
-    and spell.first <= spell.last
-    and (every hour in spell.first..=spell.last { is_raised(history, hour, policy) })
-    and not is_raised(history, spell.first - 1, policy)
+// Whether the run is all of the raised hours in a row that end with the last hour that counts.
+spec fn is_closing_run(history: History, hours: [Hour], run: Run, policy: Policy) -> Bool {
+  is_last_that_counts(history, hours, run.last)
+    and run.first <= run.last
+    and (every hour in run.first..=run.last { is_raised(history, hour, policy) })
+    and not is_raised(history, run.first - 1, policy)
 }
 
 // Returns the raised hours that the download ends with, which may reach back into an earlier one.
-fn closing_spell(history: History, hours: [Hour], policy: Policy) -> Spell? {
-  claim if result is some(spell) { is_closing_spell(history, hours, spell, policy) }
+fn closing_run(history: History, hours: [Hour], policy: Policy) -> Run? {
+  claim if result is some(run) { is_closing_run(history, hours, run, policy) }
   claim every last in hours {
     if is_last_that_counts(history, hours, last) and is_raised(history, last, policy) {
       result is not none
@@ -267,7 +266,7 @@ fn closing_spell(history: History, hours: [Hour], policy: Policy) -> Spell? {
   if not is_raised(history, last, policy) { return none }
   var first = last
   while is_raised(history, first - 1, policy) { first -= 1 }
-  Spell { first, last }
+  Run { first, last }
 }
 
 // Judges the hours of a download, which has to be in the history already.
@@ -279,9 +278,9 @@ pub fn assess(history: History, hours: [Hour], policy: Policy) -> Verdict {
   }
 
   claim if has_no_baseline { result is :not_yet_assessable(_) | :in_heat(_) }
-  claim if result is :in_heat(spells) {
-    every spell in spells {
-      earlier_rates(history, spell.first, policy.window).size >= policy.min_days
+  claim if result is :in_heat(runs) {
+    every run in runs {
+      earlier_rates(history, run.first, policy.window).size >= policy.min_days
     }
   }
 
@@ -305,24 +304,23 @@ pub fn assess(history: History, hours: [Hour], policy: Policy) -> Verdict {
     }
   }
 
-  // She's flagged only for whole runs of three or more active hours. They reach into the download,
-  // or if none does, they're those of the recent heat at its last hour that counts.
-  claim result.has_real_spells(history, policy)
-  claim if result is :in_heat(spells) {
-    if any hour in hours { is_in_a_spell(history, hour, policy) } {
-      every spell in spells {
-        any hour in hours { spell.first <= hour <= spell.last }
+  // She's flagged only for whole runs. They reach into the download, or if none does, they're those
+  // of the recent heat at its last hour that counts.
+  claim result.has_real_runs(history, policy)
+  claim if result is :in_heat(runs) {
+    if any hour in hours { is_in_a_run(history, hour, policy) } {
+      every run in runs {
+        any hour in hours { run.first <= hour <= run.last }
       }
     } else {
-      last_that_counts(history, hours) is some(last)
-        and is_recent_heat(history, spells, last, policy)
+      last_that_counts(history, hours) is some(last) and is_recent_heat(history, runs, last, policy)
     }
   }
 
   // No run that reaches into the download is missed.
   claim every hour in hours {
-    if is_in_a_spell(history, hour, policy) {
-      result is :in_heat(spells) and any spell in spells { spell.first <= hour <= spell.last }
+    if is_in_a_run(history, hour, policy) {
+      result is :in_heat(runs) and any run in runs { run.first <= hour <= run.last }
     }
   }
 
@@ -343,7 +341,7 @@ pub fn assess(history: History, hours: [Hour], policy: Policy) -> Verdict {
   }
 
   // She's only worth watching for that, and is given the whole rise up to then.
-  claim if result is :worth_watching(spell) { is_closing_spell(history, hours, spell, policy) }
+  claim if result is :worth_watching(run) { is_closing_run(history, hours, run, policy) }
 
   // She's only cleared on three or more hours, and only passed over for want of them.
   spec assessable = hours.filter(hour => can_be_assessed(history, hour, policy))
@@ -352,8 +350,8 @@ pub fn assess(history: History, hours: [Hour], policy: Policy) -> Verdict {
 
   claim result.can_be_shown(history, policy)
 
-  spells = spells_reaching(history, hours.sorted(), policy)
-  if not spells.is_empty() { return :in_heat(spells) }
+  runs = runs_reaching(history, hours.sorted(), policy)
+  if not runs.is_empty() { return :in_heat(runs) }
   if last_that_counts(history, hours) is some(last)
       and recent_heat(history, last, policy) is some(recent) {
     return :in_heat(recent)
@@ -361,172 +359,170 @@ pub fn assess(history: History, hours: [Hour], policy: Policy) -> Verdict {
 
   days = baseline_days(history, hours, policy.window) else return :too_little_recorded
   if days < policy.min_days { return :not_yet_assessable(days) }
-  if closing_spell(history, hours, policy) is some(spell) { return :worth_watching(spell) }
+  if closing_run(history, hours, policy) is some(run) { return :worth_watching(run) }
 
   assessed = hours.filter(hour => compare(history, hour, policy) is not none)
-  if assessed.size < least_spell_hours { :too_little_recorded } else { :no_sign(assessed) }
+  if assessed.size < least_run_hours { :too_little_recorded } else { :no_sign(assessed) }
 }
 
-// Whether one of the seven hours before this one is in a spell, so that at most six lie between.
-spec fn follows_a_spell(history: History, hour: Hour, policy: Policy) -> Bool {
-  any earlier in max(0, hour - 7)..hour { is_in_a_spell(history, earlier, policy) }
+// Whether one of the seven hours before this one is in a run, so that at most six lie between.
+spec fn follows_a_run(history: History, hour: Hour, policy: Policy) -> Bool {
+  any earlier in max(0, hour - 7)..hour { is_in_a_run(history, earlier, policy) }
 }
 
 spec fn begins_a_heat(history: History, hour: Hour, policy: Policy) -> Bool {
-  is_in_a_spell(history, hour, policy) and not follows_a_spell(history, hour, policy)
+  is_in_a_run(history, hour, policy) and not follows_a_run(history, hour, policy)
 }
 
 // Whether `began` begins a heat, and no long pause lies between it and `hour`.
 spec fn is_start_of_heat(history: History, began: Hour, hour: Hour, policy: Policy) -> Bool {
   began <= hour
     and begins_a_heat(history, began, policy)
-    and every later in began + 1..=hour { follows_a_spell(history, later, policy) }
+    and every later in began + 1..=hour { follows_a_run(history, later, policy) }
 }
 
-// Each of a spell's hours but the first follows a spell, and so do the seven after it.
-proof fn what_follows_a_spell(history: History, spell: Spell, hour: Hour, policy: Policy) {
-  require is_spell(history, spell, policy), hour <= spell.last + 7
+// Each of a run's hours but the first follows a run, and so do the seven after it.
+proof fn what_follows_a_run(history: History, run: Run, hour: Hour, policy: Policy) {
+  require is_run(history, run, policy), hour <= run.last + 7
 
-  claim is_in_a_spell(history, spell.first, policy)
-  claim every later in spell.first + 1..=hour { follows_a_spell(history, later, policy) } by {
-    prove is_in_a_spell(history, min(later - 1, spell.last), policy)
+  claim is_in_a_run(history, run.first, policy)
+  claim every later in run.first + 1..=hour { follows_a_run(history, later, policy) } by {
+    prove is_in_a_run(history, min(later - 1, run.last), policy)
   }
 }
 
-// Returns a spell that this hour follows after a short pause or none, if there is one.
-fn spell_shortly_before(history: History, hour: Hour, policy: Policy) -> Spell? {
-  claim (result is not none) == follows_a_spell(history, hour, policy)
-  claim if result is some(spell) {
-    is_spell(history, spell, policy) and spell.first < hour <= spell.last + 7
+// Returns a run that this hour follows after a short pause or none, if there is one.
+fn run_shortly_before(history: History, hour: Hour, policy: Policy) -> Run? {
+  claim (result is not none) == follows_a_run(history, hour, policy)
+  claim if result is some(run) {
+    is_run(history, run, policy) and run.first < hour <= run.last + 7
   }
 
   for earlier in max(0, hour - 1 - longest_pause_hours)..hour {
-    if spell_around(history, earlier, policy) is some(spell) { return spell }
+    if run_around(history, earlier, policy) is some(run) { return run }
   }
 
   none
 }
 
-// Returns the first hour of the heat that the spell is part of.
-fn start_of_heat(history: History, spell: Spell, policy: Policy) -> Hour {
-  proved require is_spell(history, spell, policy)
+// Returns the first hour of the heat that the run is part of.
+fn start_of_heat(history: History, run: Run, policy: Policy) -> Hour {
+  proved require is_run(history, run, policy)
 
-  claim is_start_of_heat(history, result, spell.last, policy)
+  claim is_start_of_heat(history, result, run.last, policy)
 
-  proof what_follows_a_spell(history, spell, spell.last, policy)
-  var began = spell.first
-  while spell_shortly_before(history, began, policy) is some(earlier) {
+  proof what_follows_a_run(history, run, run.last, policy)
+  var began = run.first
+  while run_shortly_before(history, began, policy) is some(earlier) {
     // No long pause has been crossed so far.
-    invariant every later in began + 1..=spell.last { follows_a_spell(history, later, policy) }
+    invariant every later in began + 1..=run.last { follows_a_run(history, later, policy) }
 
-    proof what_follows_a_spell(history, earlier, began, policy)
+    proof what_follows_a_run(history, earlier, began, policy)
     began = earlier.first
   }
 
   began
 }
 
-// Whether `next` is the first spell after this one, and at most six hours lie between them.
-spec fn is_next_in_heat(history: History, spell: Spell, next: Spell, policy: Policy) -> Bool {
-  spell.last < next.first <= spell.last + 7
-    and every hour in spell.last + 1..next.first { not is_in_a_spell(history, hour, policy) }
+// Whether `next` is the first run after this one, and at most six hours lie between them.
+spec fn is_next_in_heat(history: History, run: Run, next: Run, policy: Policy) -> Bool {
+  run.last < next.first <= run.last + 7
+    and every hour in run.last + 1..next.first { not is_in_a_run(history, hour, policy) }
 }
 
-spec fn ends_a_heat(history: History, spell: Spell, policy: Policy) -> Bool {
+spec fn ends_a_heat(history: History, run: Run, policy: Policy) -> Bool {
   every hour: Hour {
-    if spell.last < hour <= spell.last + 7 { not is_in_a_spell(history, hour, policy) }
+    if run.last < hour <= run.last + 7 { not is_in_a_run(history, hour, policy) }
   }
 }
 
-// Returns the next spell of this one's heat, if it has another.
-fn spell_shortly_after(history: History, spell: Spell, policy: Policy) -> Spell? {
-  proved require is_spell(history, spell, policy)
+// Returns the next run of this one's heat, if it has another.
+fn run_shortly_after(history: History, run: Run, policy: Policy) -> Run? {
+  proved require is_run(history, run, policy)
 
   claim match result {
-    some(next) => is_spell(history, next, policy) and is_next_in_heat(history, spell, next, policy)
-    none => ends_a_heat(history, spell, policy)
+    some(next) => is_run(history, next, policy) and is_next_in_heat(history, run, next, policy)
+    none => ends_a_heat(history, run, policy)
   }
 
-  for later in spell.last + 1..spell.last + 2 + longest_pause_hours {
-    if spell_around(history, try Hour.of(later), policy) is some(next) { return next }
+  for later in run.last + 1..run.last + 2 + longest_pause_hours {
+    if run_around(history, try Hour.of(later), policy) is some(next) { return next }
   }
 
   none
 }
 
-// Whether these are all of one heat's spells, in order.
-spec fn is_whole_heat(history: History, spells: [Spell], policy: Policy) -> Bool {
-  spells.size > 0
-    and (every spell in spells { is_spell(history, spell, policy) })
-    and begins_a_heat(history, spells[0].first, policy)
-    and (every index in 1..spells.size {
-      is_next_in_heat(history, spells[index - 1], spells[index], policy)
+// Whether these are all of one heat's runs, in order.
+spec fn is_whole_heat(history: History, runs: [Run], policy: Policy) -> Bool {
+  runs.size > 0
+    and (every run in runs { is_run(history, run, policy) })
+    and begins_a_heat(history, runs[0].first, policy)
+    and (every index in 1..runs.size {
+      is_next_in_heat(history, runs[index - 1], runs[index], policy)
     })
-    and ends_a_heat(history, spells[spells.size - 1], policy)
+    and ends_a_heat(history, runs[runs.size - 1], policy)
 }
 
-fn spells_of_heat(history: History, first: Spell, policy: Policy) -> List<Spell> {
-  proved require is_spell(history, first, policy) and begins_a_heat(history, first.first, policy)
+fn runs_of_heat(history: History, first: Run, policy: Policy) -> List<Run> {
+  proved require is_run(history, first, policy) and begins_a_heat(history, first.first, policy)
 
   claim is_whole_heat(history, result, policy) and result[0] == first
 
-  var spells: List<Spell> = [first]
-  while spell_shortly_after(history, spells[spells.size - 1], policy) is some(next) {
-    spells.push(next)
-  }
+  var runs: List<Run> = [first]
+  while run_shortly_after(history, runs[runs.size - 1], policy) is some(next) { runs.push(next) }
 
-  spells
+  runs
 }
 
 // Whether they're the later of any heats that have this among their first 18 hours.
-spec fn is_recent_heat(history: History, spells: [Spell], hour: Hour, policy: Policy) -> Bool {
-  is_whole_heat(history, spells, policy)
-    and spells[0].first <= hour < spells[0].first + 18
-    and every later in spells[0].first + 1..=hour { not begins_a_heat(history, later, policy) }
+spec fn is_recent_heat(history: History, runs: [Run], hour: Hour, policy: Policy) -> Bool {
+  is_whole_heat(history, runs, policy)
+    and runs[0].first <= hour < runs[0].first + 18
+    and every later in runs[0].first + 1..=hour { not begins_a_heat(history, later, policy) }
 }
 
-// Returns the spells of the latest heat whose fertile hours include this one. Some may come after
+// Returns the runs of the latest heat whose fertile hours include this one. Some may come after
 // it, if an old download is read again.
-fn recent_heat(history: History, hour: Hour, policy: Policy) -> List<Spell>? {
+fn recent_heat(history: History, hour: Hour, policy: Policy) -> List<Run>? {
   claim match result {
-    some(spells) => is_recent_heat(history, spells, hour, policy)
+    some(runs) => is_recent_heat(history, runs, hour, policy)
     none => every began in max(0, hour - 17)..=hour { not begins_a_heat(history, began, policy) }
   }
 
   for began in reverse max(0, hour + 1 - fertile_hours)..hour + 1 {
-    first = spell_around(history, began, policy) else continue
-    if spell_shortly_before(history, began, policy) is none {
-      proof what_follows_a_spell(history, first, began, policy)
-      return spells_of_heat(history, first, policy)
+    first = run_around(history, began, policy) else continue
+    if run_shortly_before(history, began, policy) is none {
+      proof what_follows_a_run(history, first, began, policy)
+      return runs_of_heat(history, first, policy)
     }
   }
 
   none
 }
 
-fn latest_spell(history: History, policy: Policy) -> Spell? {
-  claim if result is some(spell) { is_spell(history, spell, policy) }
+fn latest_run(history: History, policy: Policy) -> Run? {
+  claim if result is some(run) { is_run(history, run, policy) }
   claim every hour: Hour {
-    if is_in_a_spell(history, hour, policy) { result is some(spell) and hour <= spell.last }
+    if is_in_a_run(history, hour, policy) { result is some(run) and hour <= run.last }
   }
 
   hours = history.hours.keys().sorted()
   prove every hour: Hour {
-    if is_in_a_spell(history, hour, policy) {
-      spell_around(history, hour, policy) is some(spell)
-        and hours.has(spell.last)
-        and is_in_a_spell(history, spell.last, policy)
+    if is_in_a_run(history, hour, policy) {
+      run_around(history, hour, policy) is some(run)
+        and hours.has(run.last)
+        and is_in_a_run(history, run.last, policy)
     }
   }
 
   for index, hour in reverse hours {
     invariant every later in hours[index..] {
-      not (is_raised(history, later, policy) and is_in_a_spell(history, later, policy))
+      not (is_raised(history, later, policy) and is_in_a_run(history, later, policy))
     }
 
-    // A spell ends with a raised hour, so her many calm ones needn't have their neighbors tested.
+    // A run ends with a raised hour, so her many calm ones needn't have their neighbors tested.
     if not is_raised(history, hour, policy) { continue }
-    if spell_around(history, hour, policy) is some(spell) { return spell }
+    if run_around(history, hour, policy) is some(run) { return run }
   }
 
   none
@@ -536,7 +532,7 @@ fn latest_spell(history: History, policy: Policy) -> Spell? {
 spec fn is_latest_heat(history: History, found: Hour?, policy: Policy) -> Bool {
   (if found is some(began) { is_start_of_heat(history, began, began, policy) })
     and every hour: Hour {
-      if is_in_a_spell(history, hour, policy) {
+      if is_in_a_run(history, hour, policy) {
         found is some(began) and (hour <= began or is_start_of_heat(history, began, hour, policy))
       }
     }
@@ -546,30 +542,30 @@ spec fn is_latest_heat(history: History, found: Hour?, policy: Policy) -> Bool {
 fn start_of_latest_heat(history: History, policy: Policy) -> Hour? {
   claim is_latest_heat(history, result, policy)
 
-  start_of_heat(history, try latest_spell(history, policy), policy)
+  start_of_heat(history, try latest_run(history, policy), policy)
 }
 
-// The heat that her breeding goes by: her last listed spell's if she's flagged, or else her latest.
+// The heat that her breeding goes by: her last listed run's if she's flagged, or else her latest.
 pub type Heat = flagged(began: Hour) | latest(began: Hour)
 
-pub spec fn Verdict.has_real_spells(self, history: History, policy: Policy) -> Bool {
-  if self is :in_heat(spells) {
-    spells.size > 0 and every spell in spells { is_spell(history, spell, policy) }
+pub spec fn Verdict.has_real_runs(self, history: History, policy: Policy) -> Bool {
+  if self is :in_heat(runs) {
+    runs.size > 0 and every run in runs { is_run(history, run, policy) }
   }
 }
 
 pub fn heat_of(history: History, verdict: Verdict, policy: Policy) -> Heat? {
-  proved require verdict.has_real_spells(history, policy)
+  proved require verdict.has_real_runs(history, policy)
 
   claim match result {
-    some(:flagged(began)) => verdict is :in_heat(spells)
-      and is_start_of_heat(history, began, spells[spells.size - 1].last, policy)
+    some(:flagged(began)) => verdict is :in_heat(runs)
+      and is_start_of_heat(history, began, runs[runs.size - 1].last, policy)
     some(:latest(began)) => verdict is not :in_heat(_) and is_latest_heat(history, began, policy)
     none => verdict is not :in_heat(_) and is_latest_heat(history, none, policy)
   }
 
-  :in_heat(spells) = verdict else return :latest(try start_of_latest_heat(history, policy))
-  last = spells.last() else panic("she's only flagged for some spell")
+  :in_heat(runs) = verdict else return :latest(try start_of_latest_heat(history, policy))
+  last = runs.last() else panic("she's only flagged for some run")
   :flagged(start_of_heat(history, last, policy))
 }
 
@@ -612,10 +608,10 @@ pub proof fn one_hour_never_hides_a_heat(
   require is_raised(history, middle + 1, policy), is_raised(history, middle + 2, policy)
 
   claim if assess(history, hours, policy) returns verdict {
-    verdict is :in_heat(spells)
-      and any spell in spells { spell.first <= middle - 2 and middle + 2 <= spell.last }
+    verdict is :in_heat(runs)
+      and any run in runs { run.first <= middle - 2 and middle + 2 <= run.last }
   }
 
-  prove every other in middle - 2..=middle + 2 { is_active(history, other, policy) }
-  prove is_in_a_spell(history, hour, policy)
+  prove every other in middle - 2..=middle + 2 { can_be_in_a_run(history, other, policy) }
+  prove is_in_a_run(history, hour, policy)
 }

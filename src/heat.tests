@@ -23,7 +23,7 @@ test "a cow is flagged on her seventh baseline day, and not before" {
     == if today < 7 {
       :not_yet_assessable(today)
     } else {
-      :in_heat([Spell { first: 170, last: 175 }])
+      :in_heat([Run { first: 170, last: 175 }])
     }
 }
 
@@ -41,7 +41,7 @@ test "heat takes both margins, for three hours" {
   var history = steady_cow(7, rise.usual)
   history.record(day(7)[..rise.hours], rise.steps)
   expected: Verdict = if rise.is_heat {
-    :in_heat([Spell { first: 168, last: 170 }])
+    :in_heat([Run { first: 168, last: 170 }])
   } else {
     :no_sign(day(7))
   }
@@ -49,18 +49,18 @@ test "heat takes both margins, for three hours" {
   expect assess(history, day(7), policy) == expected
 }
 
-test "a spell that crosses into the next download is found whole, and is then old news" {
+test "a run that crosses into the next download is found whole, and is then old news" {
   var history = steady_cow(9, 200)
   history.record([190, 191, 192], 900)
-  expect assess(history, day(8), policy) == :in_heat([Spell { first: 190, last: 192 }])
+  expect assess(history, day(8), policy) == :in_heat([Run { first: 190, last: 192 }])
   expect assess(history, day(9), policy) == :no_sign(day(9))
 }
 
-test "separate spells come in order, even from unsorted hours" {
+test "separate runs come in order, even from unsorted hours" {
   var history = steady_cow(7, 200)
   history.record([170, 171, 172, 175, 176, 177], 900)
   expect assess(history, day(7).reversed(), policy)
-    == :in_heat([Spell { first: 170, last: 172 }, Spell { first: 175, last: 177 }])
+    == :in_heat([Run { first: 170, last: 172 }, Run { first: 175, last: 177 }])
 }
 
 test "a busy day in her baseline doesn't hide a heat" {
@@ -104,7 +104,7 @@ test "three hours in a row with too few baseline days keep her from being cleare
 
   // The hours that do have a baseline can still flag her.
   history.record(day(7)[21..], 900)
-  expect assess(history, day(7), policy) == :in_heat([Spell { first: 189, last: 191 }])
+  expect assess(history, day(7), policy) == :in_heat([Run { first: 189, last: 191 }])
 }
 
 test "hours that never count don't keep her from being cleared" {
@@ -139,7 +139,7 @@ test "an hour that can't be assessed splits a run, unless two on each side are r
   history.add(Map.of_pairs([
     (170, Tally { steps: 900, recorded_ms: if is_short { 60_000 } else { hour_ms } }),
   ]))
-  expect assess(history, day(7)[..5], policy) == :worth_watching(Spell { first: 171, last: 172 })
+  expect assess(history, day(7)[..5], policy) == :worth_watching(Run { first: 171, last: 172 })
 
   history.record([173], 200)
   expect assess(history, day(7)[..6], policy) == :no_sign([168, 169, 171, 172, 173])
@@ -147,14 +147,14 @@ test "an hour that can't be assessed splits a run, unless two on each side are r
   // The run then reaches into a download that has nothing but that hour.
   history.record([168], 900)
   expect assess(history, each(day(7)[..6], [170]), policy)
-    == :in_heat([Spell { first: 168, last: 172 }])
+    == :in_heat([Run { first: 168, last: 172 }])
 }
 
 test "the hour that's watched is the latest, even from unsorted hours" {
   var history = steady_cow(7, 200)
   history.record([168, 191], 900)
   expect assess(history, day(7).reversed(), policy)
-    == :worth_watching(Spell { first: 191, last: 191 })
+    == :worth_watching(Run { first: 191, last: 191 })
   expect assess(history, day(7)[..23].reversed(), policy) is :no_sign(_)
 }
 
@@ -166,44 +166,44 @@ test "a cow that's flagged or not yet assessable stays so, though her last hour 
   expect assess(history, day(7), policy) == :not_yet_assessable(6)
 
   history.record([180, 181, 182], 900)
-  expect assess(history, day(7), policy) == :in_heat([Spell { first: 180, last: 182 }])
+  expect assess(history, day(7), policy) == :in_heat([Run { first: 180, last: 182 }])
 }
 
-test "spells are one heat with up to six hours between them, however many there are" {
+test "runs are one heat with up to six hours between them, however many there are" {
   pause = each(1..=8)
   var history = steady_cow(9, 200)
   firsts = [180, 183 + pause, 186 + 2 * pause]
   for first in firsts { history.record([first, first + 1, first + 2], 900) }
   began = if pause <= 6 { 180 } else { firsts[2] }
-  expect start_of_heat(history, Spell { first: firsts[2], last: firsts[2] + 2 }, policy) == began
+  expect start_of_heat(history, Run { first: firsts[2], last: firsts[2] + 2 }, policy) == began
   expect start_of_latest_heat(history, policy) == began
 }
 
-test "a download that no spell reaches is flagged for the later of two recent heats" {
+test "a download that no run reaches is flagged for the later of two recent heats" {
   var history = steady_cow(9, 200)
   history.record([180, 181, 182, 190, 191, 192], 900)
   (last, first) = each((183, 180), (189, 180), (193, 190), (197, 190), (207, 190))
-  expect assess(history, [last], policy) == :in_heat([Spell { first, last: first + 2 }])
+  expect assess(history, [last], policy) == :in_heat([Run { first, last: first + 2 }])
   expect assess(history, [each(179, 208)], policy) == :too_little_recorded
 }
 
-test "all of a recent heat's spells are listed, and its hours count from the first" {
+test "all of a recent heat's runs are listed, and its hours count from the first" {
   var history = steady_cow(9, 200)
   firsts = [180, 189, 198, 207]
   for first in firsts { history.record([first, first + 1, first + 2], 900) }
   expect assess(history, [each(183, 197)], policy)
-    == :in_heat(firsts.map(first => Spell { first, last: first + 2 }))
+    == :in_heat(firsts.map(first => Run { first, last: first + 2 }))
   expect assess(history, [201, 202, 203], policy) == :no_sign([201, 202, 203])
 
-  // A spell that reaches into the download is still listed alone.
-  expect assess(history, [191, 192], policy) == :in_heat([Spell { first: 189, last: 191 }])
+  // A run that reaches into the download is still listed alone.
+  expect assess(history, [191, 192], policy) == :in_heat([Run { first: 189, last: 191 }])
 }
 
 test "a recent heat goes by the last hour that counts, and outranks a new rise" {
   var history = steady_cow(7, 200)
   history.record([180, 181, 182, 190], 900)
   history.add(Map.of_pairs([(198, Tally { recorded_ms: 60_000 })]))
-  expect assess(history, [198, 190], policy) == :in_heat([Spell { first: 180, last: 182 }])
+  expect assess(history, [198, 190], policy) == :in_heat([Run { first: 180, last: 182 }])
 }
 
 test "a shorter rise is no heat, and neither starts one nor links two" {

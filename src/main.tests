@@ -1389,7 +1389,7 @@ test "the command agrees with a plain model of it" (seed: Int) with scenarios {
   })
 }
 
-// A day and a half of short busy spells, with pauses in which she's calm, or is hardly recorded or
+// A day and a half of short busy runs, with pauses in which she's calm, or is hardly recorded or
 // not at all. A few hours have no baseline. It's cut into downloads, which are then read again.
 test "the command agrees with the model on heats that have gaps" (seed: Int) with scenarios {
   var rng = random.new(seed)

@@ -125,11 +125,11 @@ fn Cow.listed_runs(self, rules: Rules) -> List<List<Int>> {
 // Her section's title, and her verdict's lines in it.
 fn Cow.verdict(self, rules: Rules) -> (Text, List<Text>) {
   if not @has_file { return ("Not assessed", ["no file was given"]) }
-  spells = @listed_runs(rules).map(run => {
+  lines = @listed_runs(rules).map(run => {
     "{times(run)}, {@pace_text(run.filter(hour => @is_raised(hour, rules)), rules)}"
   })
 
-  if not spells.is_empty() { return ("Likely in heat", spells) }
+  if not lines.is_empty() { return ("Likely in heat", lines) }
   if @baseline_days(rules) is some(days) and days < rules.min_days {
     return ("Not yet assessable", ["{days} of {rules.min_days} baseline days"])
   }

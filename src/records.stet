@@ -1,4 +1,4 @@
-// The collar's file format. A file is a run of records with no header. Each is a little-endian
+// The collar's file format. A file is a series of records with no header. Each is a little-endian
 // 64-bit count of milliseconds since 1970 UTC, then x, y and z as little-endian 16-bit floats.
 import half { F16 }
 import ./vec3 { Vec3 }

@@ -53,17 +53,17 @@ pub fn Entry.of_verdict(
 
   cow = history.cow
   var entry = match verdict {
-    :in_heat(spells) => {
-      details = spells.map(spell => {
-        pace = pace_in(spell.raised_hours(history, policy), history, policy)
-        "{times_of(spell.first, spell.last, local)}, {pace}"
+    :in_heat(runs) => {
+      details = runs.map(run => {
+        pace = pace_in(run.raised_hours(history, policy), history, policy)
+        "{times_of(run.first, run.last, local)}, {pace}"
       })
 
       Entry { cow, section: :in_heat, details }
     }
-    :worth_watching(spell) => {
-      since = local.format(date_and_time, start_of(spell.first))
-      pace = pace_in(spell.raised_hours(history, policy), history, policy)
+    :worth_watching(run) => {
+      since = local.format(date_and_time, start_of(run.first))
+      pace = pace_in(run.raised_hours(history, policy), history, policy)
       Entry { cow, section: :watch, details: ["raised since {since}, {pace}"] }
     }
     :not_yet_assessable(days) => Entry {

@@ -1,6 +1,6 @@
 import ./activity { Tally, hour_ms }
 import ./collars { midnight }
-import ./heat { Spell }
+import ./heat { Run }
 
 const policy = Policy { window: 10, min_days: 1, rise_percent: 100 }
 const today = midnight / hour_ms
@@ -20,17 +20,17 @@ fn entry(cow: Str, verdict: Verdict, steps: Int = 100) -> Entry {
 
 fn first_hours(count: Int) -> List<Hour> { List.filled_by(count, hour => today + hour) }
 
-test "cows in heat come first, with each spell and its pace" {
-  spells: List<Spell> = [
-    Spell { first: today + 2, last: today + 4 },
-    Spell { first: today + 21, last: today + 23 },
+test "cows in heat come first, with each run and its pace" {
+  runs: List<Run> = [
+    Run { first: today + 2, last: today + 4 },
+    Run { first: today + 21, last: today + 23 },
   ]
   entries = [
     entry("Zoë", :no_sign(first_hours(24))),
     entry("0412", :no_sign(first_hours(9)), steps: 0),
     entry("7", :not_yet_assessable(0)),
     entry("Mo", :too_little_recorded),
-    entry("Daisy", :in_heat(spells), steps: 900),
+    entry("Daisy", :in_heat(runs), steps: 900),
   ]
 
   expect render(entries) == """

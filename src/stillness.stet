@@ -3,7 +3,7 @@ import ./activity { Hour, Tally }
 
 const least_still_hours = 6
 
-// A run of hours that each have recorded time and no step.
+// Hours in a row that each have recorded time and no step.
 pub data StillStretch { first: Hour, last: Hour }
 
 spec fn has_no_step(hours: Map<Hour, Tally>, hour: Int) -> Bool {
@@ -27,14 +27,14 @@ spec fn is_whole_stretch(hours: Map<Hour, Tally>, stretch: StillStretch) -> Bool
     and not has_no_step(hours, stretch.last + 1)
 }
 
-// Where the run of hours without a step that ends with this one begins.
-spec fn run_start(hours: Map<Hour, Tally>, hour: Hour) -> Hour {
+// The first of the hours in a row without a step that end with this one.
+spec fn stretch_start(hours: Map<Hour, Tally>, hour: Hour) -> Hour {
   decreases hour
 
   claim result <= hour and not has_no_step(hours, result - 1)
   claim every earlier in result..hour { has_no_step(hours, earlier) }
 
-  if has_no_step(hours, hour - 1) { run_start(hours, hour - 1) } else { hour }
+  if has_no_step(hours, hour - 1) { stretch_start(hours, hour - 1) } else { hour }
 }
 
 fn is_still(hours: Map<Hour, Tally>, hour: Int) -> Bool {
@@ -69,8 +69,8 @@ pub fn stretches_in(hours: Map<Hour, Tally>) -> List<StillStretch> {
 
   prove every hour: Hour {
     if is_in_still_stretch(hours, hour) {
-      hours.has(run_start(hours, hour))
-        and stretch_from(hours, run_start(hours, hour)) is some(stretch)
+      hours.has(stretch_start(hours, hour))
+        and stretch_from(hours, stretch_start(hours, hour)) is some(stretch)
         and hour <= stretch.last
     }
   }
