@@ -3,11 +3,7 @@
 import zone { Zone }
 import ./activity { Hour, start_of }
 import ./diary { Day, Diary, Event, Latest, Line, day_of }
-import ./heat { fertile_hours }
-
-// The time to inseminate, counted from the start of her heat.
-const time_starts = 6h
-const time_is_over = 1h * fertile_hours
+import ./heat { insemination_end_hours, insemination_start_hours }
 
 // The days on which she's due, counted from her latest service or heat.
 const first_due_day = 18
@@ -49,7 +45,8 @@ pub fn Breeding.advice(self, cow: Str, first_hour: Hour) -> Advice {
   if latest.calved is some(calved) and @is_waiting(calved, day) { return :waiting(calved) }
   if latest.served is some(served) and served >= day { return :already_served(served) }
 
-  (from, until) = (began + time_starts, began + time_is_over)
+  from = began + 1h * insemination_start_hours
+  until = began + 1h * insemination_end_hours
   if @now >= until { return :too_late(until) }
   if @now >= from { :inseminate_now(until) } else { :inseminate_later(from, until) }
 }

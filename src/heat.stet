@@ -9,8 +9,12 @@ pub const least_run_hours = 3
 // Runs with no more hours than this between them are one heat.
 const longest_pause_hours = 6
 
-// How long after a heat began the time to inseminate is over.
-pub const fertile_hours = 18
+// The time to inseminate, in hours after a heat began. She stays flagged until it's over.
+pub const insemination_start_hours = 6
+pub const insemination_end_hours = 18
+
+// It takes this many assessed hours to clear her.
+const least_clearing_hours = 3
 
 // At night her usual rate is so low that getting up for a drink would double it.
 const least_rise: Rate = 100
@@ -22,35 +26,38 @@ pub data Policy { window: Days, min_days: Days, rise_percent: Percent }
 // Three or more hours in a row that are each raised, or lie between two raised hours on each side.
 pub data Run { first: Hour, last: Hour }
 
-pub fn Run.raised_hours(self, history: History, policy: Policy) -> List<Hour> {
+// The raised hours in a row that a download ends with, which are too few to be a run.
+pub data Rise { first: Hour, last: Hour }
+
+// Returns the hours from `first` through `last` that are raised.
+pub fn raised_hours(history: History, first: Hour, last: Hour, policy: Policy) -> List<Hour> {
   claim every hour: Hour {
-    result.has(hour) == (@first <= hour <= @last and is_raised(history, hour, policy))
+    result.has(hour) == (first <= hour <= last and is_raised(history, hour, policy))
   }
 
   var hours = List<Hour>()
-  for hour in @first..=@last {
+  for hour in first..=last {
     if is_raised(history, hour, policy) { hours.push(hour) }
   }
 
   hours
 }
 
-spec fn Run.can_be_shown(self, history: History, policy: Policy) -> Bool {
-  @first <= @last and is_raised(history, @first, policy)
-}
-
 pub type Verdict =
   | in_heat(List<Run>)
-  | worth_watching(Run)
+  | worth_watching(Rise)
   | not_yet_assessable(baseline_days: Size)
   | too_little_recorded
   | no_sign(assessed: List<Hour>)
 
-// Whether each part of the verdict has some hours, all with a pace and a baseline to show.
+// Whether each of the verdict's averages has some hour to go by. Those of a run or a rise are over
+// its raised hours alone, since an hour in the middle of a run may have no pace or baseline.
 pub spec fn Verdict.can_be_shown(self, history: History, policy: Policy) -> Bool {
   match self {
-    :in_heat(runs) => every run in runs { run.can_be_shown(history, policy) }
-    :worth_watching(run) => run.can_be_shown(history, policy)
+    :in_heat(runs) => every run in runs {
+      run.first <= run.last and is_raised(history, run.first, policy)
+    }
+    :worth_watching(rise) => rise.first <= rise.last and is_raised(history, rise.first, policy)
     :no_sign(hours) => hours.size > 0
       and every hour in hours { can_be_assessed(history, hour, policy) }
     :not_yet_assessable(_) | :too_little_recorded => true
@@ -245,17 +252,17 @@ fn last_that_counts(history: History, hours: [Hour]) -> Hour? {
   hours.filter(hour => rate_at(history, hour) is not none).max()
 }
 
-// Whether the run is all of the raised hours in a row that end with the last hour that counts.
-spec fn is_closing_run(history: History, hours: [Hour], run: Run, policy: Policy) -> Bool {
-  is_last_that_counts(history, hours, run.last)
-    and run.first <= run.last
-    and (every hour in run.first..=run.last { is_raised(history, hour, policy) })
-    and not is_raised(history, run.first - 1, policy)
+// Whether the rise is all of the raised hours in a row that end with the last hour that counts.
+spec fn is_closing_rise(history: History, hours: [Hour], rise: Rise, policy: Policy) -> Bool {
+  is_last_that_counts(history, hours, rise.last)
+    and rise.first <= rise.last
+    and (every hour in rise.first..=rise.last { is_raised(history, hour, policy) })
+    and not is_raised(history, rise.first - 1, policy)
 }
 
 // Returns the raised hours that the download ends with, which may reach back into an earlier one.
-fn closing_run(history: History, hours: [Hour], policy: Policy) -> Run? {
-  claim if result is some(run) { is_closing_run(history, hours, run, policy) }
+fn closing_rise(history: History, hours: [Hour], policy: Policy) -> Rise? {
+  claim if result is some(rise) { is_closing_rise(history, hours, rise, policy) }
   claim every last in hours {
     if is_last_that_counts(history, hours, last) and is_raised(history, last, policy) {
       result is not none
@@ -266,7 +273,7 @@ fn closing_run(history: History, hours: [Hour], policy: Policy) -> Run? {
   if not is_raised(history, last, policy) { return none }
   var first = last
   while is_raised(history, first - 1, policy) { first -= 1 }
-  Run { first, last }
+  Rise { first, last }
 }
 
 // Judges the hours of a download, which has to be in the history already.
@@ -341,7 +348,7 @@ pub fn assess(history: History, hours: [Hour], policy: Policy) -> Verdict {
   }
 
   // She's only worth watching for that, and is given the whole rise up to then.
-  claim if result is :worth_watching(run) { is_closing_run(history, hours, run, policy) }
+  claim if result is :worth_watching(rise) { is_closing_rise(history, hours, rise, policy) }
 
   // She's only cleared on three or more hours, and only passed over for want of them.
   spec assessable = hours.filter(hour => can_be_assessed(history, hour, policy))
@@ -359,10 +366,10 @@ pub fn assess(history: History, hours: [Hour], policy: Policy) -> Verdict {
 
   days = baseline_days(history, hours, policy.window) else return :too_little_recorded
   if days < policy.min_days { return :not_yet_assessable(days) }
-  if closing_run(history, hours, policy) is some(run) { return :worth_watching(run) }
+  if closing_rise(history, hours, policy) is some(rise) { return :worth_watching(rise) }
 
   assessed = hours.filter(hour => compare(history, hour, policy) is not none)
-  if assessed.size < least_run_hours { :too_little_recorded } else { :no_sign(assessed) }
+  if assessed.size < least_clearing_hours { :too_little_recorded } else { :no_sign(assessed) }
 }
 
 // Whether one of the seven hours before this one is in a run, so that at most six lie between.
@@ -481,7 +488,7 @@ spec fn is_recent_heat(history: History, runs: [Run], hour: Hour, policy: Policy
     and every later in runs[0].first + 1..=hour { not begins_a_heat(history, later, policy) }
 }
 
-// Returns the runs of the latest heat whose fertile hours include this one. Some may come after
+// Returns the runs of the latest heat that has this among its first 18 hours. Some may come after
 // it, if an old download is read again.
 fn recent_heat(history: History, hour: Hour, policy: Policy) -> List<Run>? {
   claim match result {
@@ -489,7 +496,7 @@ fn recent_heat(history: History, hour: Hour, policy: Policy) -> List<Run>? {
     none => every began in max(0, hour - 17)..=hour { not begins_a_heat(history, began, policy) }
   }
 
-  for began in reverse max(0, hour + 1 - fertile_hours)..hour + 1 {
+  for began in reverse max(0, hour + 1 - insemination_end_hours)..hour + 1 {
     first = run_around(history, began, policy) else continue
     if run_shortly_before(history, began, policy) is none {
       proof what_follows_a_run(history, first, began, policy)

@@ -27,7 +27,7 @@ test "a cow is flagged on her seventh baseline day, and not before" {
     }
 }
 
-table Rise      | usual: Int | steps: Int | hours: Int | is_heat: Bool {
+table Margin    | usual: Int | steps: Int | hours: Int | is_heat: Bool {
   double        | 200        | 400        | 3          | true
   under_double  | 200        | 399        | 3          | false
   too_short     | 200        | 900        | 2          | false
@@ -37,10 +37,10 @@ table Rise      | usual: Int | steps: Int | hours: Int | is_heat: Bool {
 }
 
 test "heat takes both margins, for three hours" {
-  rise = each(Rise.all)
-  var history = steady_cow(7, rise.usual)
-  history.record(day(7)[..rise.hours], rise.steps)
-  expected: Verdict = if rise.is_heat {
+  margin = each(Margin.all)
+  var history = steady_cow(7, margin.usual)
+  history.record(day(7)[..margin.hours], margin.steps)
+  expected: Verdict = if margin.is_heat {
     :in_heat([Run { first: 168, last: 170 }])
   } else {
     :no_sign(day(7))
@@ -139,7 +139,7 @@ test "an hour that can't be assessed splits a run, unless two on each side are r
   history.add(Map.of_pairs([
     (170, Tally { steps: 900, recorded_ms: if is_short { 60_000 } else { hour_ms } }),
   ]))
-  expect assess(history, day(7)[..5], policy) == :worth_watching(Run { first: 171, last: 172 })
+  expect assess(history, day(7)[..5], policy) == :worth_watching(Rise { first: 171, last: 172 })
 
   history.record([173], 200)
   expect assess(history, day(7)[..6], policy) == :no_sign([168, 169, 171, 172, 173])
@@ -154,7 +154,7 @@ test "the hour that's watched is the latest, even from unsorted hours" {
   var history = steady_cow(7, 200)
   history.record([168, 191], 900)
   expect assess(history, day(7).reversed(), policy)
-    == :worth_watching(Run { first: 191, last: 191 })
+    == :worth_watching(Rise { first: 191, last: 191 })
   expect assess(history, day(7)[..23].reversed(), policy) is :no_sign(_)
 }
 

@@ -5,7 +5,7 @@ import zone { Zone }
 import ./activity { Hour, start_of }
 import ./breeding { Advice, Due }
 import ./diary { Day }
-import ./heat { Policy, Verdict }
+import ./heat { Policy, Verdict, raised_hours }
 import ./history { History }
 import ./stillness { StillStretch }
 
@@ -55,15 +55,15 @@ pub fn Entry.of_verdict(
   var entry = match verdict {
     :in_heat(runs) => {
       details = runs.map(run => {
-        pace = pace_in(run.raised_hours(history, policy), history, policy)
+        pace = pace_in(raised_hours(history, run.first, run.last, policy), history, policy)
         "{times_of(run.first, run.last, local)}, {pace}"
       })
 
       Entry { cow, section: :in_heat, details }
     }
-    :worth_watching(run) => {
-      since = local.format(date_and_time, start_of(run.first))
-      pace = pace_in(run.raised_hours(history, policy), history, policy)
+    :worth_watching(rise) => {
+      since = local.format(date_and_time, start_of(rise.first))
+      pace = pace_in(raised_hours(history, rise.first, rise.last, policy), history, policy)
       Entry { cow, section: :watch, details: ["raised since {since}, {pace}"] }
     }
     :not_yet_assessable(days) => Entry {
