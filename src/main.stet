@@ -12,9 +12,10 @@ import ./activity { Download, Hour, Tally }
 import ./baseline { Days }
 import ./breeding { Breeding, Wait }
 import ./diary { Diary }
-import ./heat { Heat, Percent, Policy }
+import ./heat { Heat }
 import ./history { History }
 import ./names { key_of }
+import ./raised { Percent, Policy }
 import ./report { Entry }
 import ./stillness { is_in_still_stretch }
 

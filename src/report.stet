@@ -5,8 +5,9 @@ import zone { Zone }
 import ./activity { Hour, start_of }
 import ./breeding { Advice, Due }
 import ./diary { Day }
-import ./heat { Policy, Verdict, raised_hours }
+import ./heat { Verdict }
 import ./history { History }
+import ./raised { Policy, raised_hours }
 import ./stillness { StillStretch }
 
 const date_and_time = "%Y-%m-%d %H:%M"
@@ -138,12 +139,12 @@ fn times_between(start: Moment, end: Moment, local: Zone) -> Text {
 fn pace_in(hours: [Hour], history: History, policy: Policy) -> Text {
   // A panic here would lose the whole herd's report.
   proved require not hours.is_empty()
-  proved require every hour in hours { heat.can_be_assessed(history, hour, policy) }
+  proved require every hour in hours { raised.can_be_assessed(history, hour, policy) }
   require not hours.is_empty()
 
   var rates = 0, usuals = 0
   for hour in hours {
-    comparison = heat.compare(history, hour, policy) else panic("an assessed hour has a baseline")
+    comparison = raised.compare(history, hour, policy) else panic("an assessed hour has a baseline")
     rates += comparison.rate
     usuals += comparison.usual
   }
