@@ -1,6 +1,6 @@
 import ./activity { Tally, hour_ms }
 import ./collars { midnight }
-import ./heat { Run }
+import ./runs { Run }
 
 const policy = Policy { window: 10, min_days: 1, rise_percent: 100 }
 const today = midnight / hour_ms
