@@ -1,24 +1,10 @@
 import ./activity { Tally, hour_ms }
-
-const policy = Policy { window: 10, min_days: 7, rise_percent: 100 }
-
-fn day(number: Int) -> List<Hour> { List.filled_by(24, hour => number * 24 + hour) }
-
-fn History.record(edit self, hours: [Hour], steps: Int) {
-  @add(Map.of(hours, hour => (hour, Tally { steps, recorded_ms: hour_ms })))
-}
-
-// A cow that keeps the same pace from day 0 through `last_day`.
-fn steady_cow(last_day: Int, steps: Int) -> History {
-  var history = History.new("daisy")
-  for number in 0..=last_day { history.record(day(number), steps) }
-  history
-}
+import ./histories { add_hours, day, policy, steady_cow }
 
 test "a cow is flagged on her seventh baseline day, and not before" {
   today = each(0..=7)
   var history = steady_cow(today, 200)
-  history.record(day(today)[2..8], 900)
+  add_hours(edit history, day(today)[2..8], 900)
   expect assess(history, day(today), policy)
     == if today < 7 {
       :not_yet_assessable(today)
@@ -39,7 +25,7 @@ table Margin    | usual: Int | steps: Int | hours: Int | is_heat: Bool {
 test "heat takes both margins, for three hours" {
   margin = each(Margin.all)
   var history = steady_cow(7, margin.usual)
-  history.record(day(7)[..margin.hours], margin.steps)
+  add_hours(edit history, day(7)[..margin.hours], margin.steps)
   expected: Verdict = if margin.is_heat {
     :in_heat([Run { first: 168, last: 170 }])
   } else {
@@ -51,29 +37,29 @@ test "heat takes both margins, for three hours" {
 
 test "a run that crosses into the next download is found whole, and is then old news" {
   var history = steady_cow(9, 200)
-  history.record([190, 191, 192], 900)
+  add_hours(edit history, [190, 191, 192], 900)
   expect assess(history, day(8), policy) == :in_heat([Run { first: 190, last: 192 }])
   expect assess(history, day(9), policy) == :no_sign(day(9))
 }
 
 test "separate runs come in order, even from unsorted hours" {
   var history = steady_cow(7, 200)
-  history.record([170, 171, 172, 175, 176, 177], 900)
+  add_hours(edit history, [170, 171, 172, 175, 176, 177], 900)
   expect assess(history, day(7).reversed(), policy)
     == :in_heat([Run { first: 170, last: 172 }, Run { first: 175, last: 177 }])
 }
 
 test "a busy day in her baseline doesn't hide a heat" {
   var history = steady_cow(7, 200)
-  history.record(day(4), 5000)
-  history.record(day(7)[..3], 400)
+  add_hours(edit history, day(4), 5000)
+  add_hours(edit history, day(7)[..3], 400)
   expect assess(history, day(7), policy) is :in_heat(_)
 }
 
 test "after a long absence her baseline has to be built again" {
   var history = steady_cow(9, 200)
-  history.record(day(16), 900)
-  history.record(day(2_000_000), 900)
+  add_hours(edit history, day(16), 900)
+  add_hours(edit history, day(2_000_000), 900)
   expect assess(history, day(16), policy) == :not_yet_assessable(4)
   expect assess(history, day(2_000_000), policy) == :not_yet_assessable(0)
 }
@@ -88,8 +74,8 @@ test "a download too short to show a heat doesn't clear her" {
 
 test "one hour with more baseline days only sets her count if no three in a row were recorded" {
   var history = steady_cow(2, 200)
-  history.record([day(3)[5], day(4)[5]], 200)
-  history.record(day(5), 200)
+  add_hours(edit history, [day(3)[5], day(4)[5]], 200)
+  add_hours(edit history, day(5), 200)
   expect assess(history, day(5), policy) == :not_yet_assessable(3)
   expect assess(history, day(5)[4..6], policy) == :not_yet_assessable(5)
 }
@@ -97,20 +83,20 @@ test "one hour with more baseline days only sets her count if no three in a row 
 test "three hours in a row with too few baseline days keep her from being cleared, and two don't" {
   thin_hours = each(1..=21)
   var history = steady_cow(5, 200)
-  history.record(day(6)[thin_hours..], 200)
-  history.record(day(7), 200)
+  add_hours(edit history, day(6)[thin_hours..], 200)
+  add_hours(edit history, day(7), 200)
   expect assess(history, day(7), policy)
     == if thin_hours < 3 { :no_sign(day(7)[thin_hours..]) } else { :not_yet_assessable(6) }
 
   // The hours that do have a baseline can still flag her.
-  history.record(day(7)[21..], 900)
+  add_hours(edit history, day(7)[21..], 900)
   expect assess(history, day(7), policy) == :in_heat([Run { first: 189, last: 191 }])
 }
 
 test "hours that never count don't keep her from being cleared" {
   var history = History.new("daisy")
   for number in 0..=7 {
-    history.record(day(number)[6..], 200)
+    add_hours(edit history, day(number)[6..], 200)
     history.add(Map.of(day(number)[..6], hour => (hour, Tally { recorded_ms: 60_000 })))
   }
 
@@ -133,26 +119,26 @@ test "each day's download adds one baseline day, whatever minute they start at" 
 test "an hour that can't be assessed splits a run, unless two on each side are raised" {
   var history = steady_cow(5, 200)
   is_short = each(true, false)
-  history.record(day(6).filter(hour => is_short or hour != 146), 200)
-  history.record([168], 200)
-  history.record([169, 171, 172], 900)
+  add_hours(edit history, day(6).filter(hour => is_short or hour != 146), 200)
+  add_hours(edit history, [168], 200)
+  add_hours(edit history, [169, 171, 172], 900)
   history.add(Map.of_pairs([
     (170, Tally { steps: 900, recorded_ms: if is_short { 60_000 } else { hour_ms } }),
   ]))
   expect assess(history, day(7)[..5], policy) == :worth_watching(Rise { first: 171, last: 172 })
 
-  history.record([173], 200)
+  add_hours(edit history, [173], 200)
   expect assess(history, day(7)[..6], policy) == :no_sign([168, 169, 171, 172, 173])
 
   // The run then reaches into a download that has nothing but that hour.
-  history.record([168], 900)
+  add_hours(edit history, [168], 900)
   expect assess(history, each(day(7)[..6], [170]), policy)
     == :in_heat([Run { first: 168, last: 172 }])
 }
 
 test "the hour that's watched is the latest, even from unsorted hours" {
   var history = steady_cow(7, 200)
-  history.record([168, 191], 900)
+  add_hours(edit history, [168, 191], 900)
   expect assess(history, day(7).reversed(), policy)
     == :worth_watching(Rise { first: 191, last: 191 })
   expect assess(history, day(7)[..23].reversed(), policy) is :no_sign(_)
@@ -160,12 +146,12 @@ test "the hour that's watched is the latest, even from unsorted hours" {
 
 test "a cow that's flagged or not yet assessable stays so, though her last hour is raised" {
   var history = steady_cow(5, 200)
-  history.record(day(6)[3..], 200)
-  history.record(day(7), 200)
-  history.record([191], 900)
+  add_hours(edit history, day(6)[3..], 200)
+  add_hours(edit history, day(7), 200)
+  add_hours(edit history, [191], 900)
   expect assess(history, day(7), policy) == :not_yet_assessable(6)
 
-  history.record([180, 181, 182], 900)
+  add_hours(edit history, [180, 181, 182], 900)
   expect assess(history, day(7), policy) == :in_heat([Run { first: 180, last: 182 }])
 }
 
@@ -173,7 +159,7 @@ test "runs are one heat with up to six hours between them, however many there ar
   pause = each(1..=8)
   var history = steady_cow(9, 200)
   firsts = [180, 183 + pause, 186 + 2 * pause]
-  for first in firsts { history.record([first, first + 1, first + 2], 900) }
+  for first in firsts { add_hours(edit history, [first, first + 1, first + 2], 900) }
   began = if pause <= 6 { 180 } else { firsts[2] }
   expect start_of_heat(history, Run { first: firsts[2], last: firsts[2] + 2 }, policy) == began
   expect start_of_latest_heat(history, policy) == began
@@ -181,7 +167,7 @@ test "runs are one heat with up to six hours between them, however many there ar
 
 test "a download that no run reaches is flagged for the later of two recent heats" {
   var history = steady_cow(9, 200)
-  history.record([180, 181, 182, 190, 191, 192], 900)
+  add_hours(edit history, [180, 181, 182, 190, 191, 192], 900)
   (last, first) = each((183, 180), (189, 180), (193, 190), (197, 190), (207, 190))
   expect assess(history, [last], policy) == :in_heat([Run { first, last: first + 2 }])
   expect assess(history, [each(179, 208)], policy) == :too_little_recorded
@@ -190,7 +176,7 @@ test "a download that no run reaches is flagged for the later of two recent heat
 test "all of a recent heat's runs are listed, and its hours count from the first" {
   var history = steady_cow(9, 200)
   firsts = [180, 189, 198, 207]
-  for first in firsts { history.record([first, first + 1, first + 2], 900) }
+  for first in firsts { add_hours(edit history, [first, first + 1, first + 2], 900) }
   expect assess(history, [each(183, 197)], policy)
     == :in_heat(firsts.map(first => Run { first, last: first + 2 }))
   expect assess(history, [201, 202, 203], policy) == :no_sign([201, 202, 203])
@@ -201,29 +187,29 @@ test "all of a recent heat's runs are listed, and its hours count from the first
 
 test "a recent heat goes by the last hour that counts, and outranks a new rise" {
   var history = steady_cow(7, 200)
-  history.record([180, 181, 182, 190], 900)
+  add_hours(edit history, [180, 181, 182, 190], 900)
   history.add(Map.of_pairs([(198, Tally { recorded_ms: 60_000 })]))
   expect assess(history, [198, 190], policy) == :in_heat([Run { first: 180, last: 182 }])
 }
 
 test "a shorter rise is no heat, and neither starts one nor links two" {
   var history = steady_cow(9, 200)
-  history.record([169, 170, 178, 179, 200, 201], 900)
+  add_hours(edit history, [169, 170, 178, 179, 200, 201], 900)
   expect start_of_latest_heat(history, policy) is none
 
-  history.record([173, 174, 175], 900)
+  add_hours(edit history, [173, 174, 175], 900)
   expect start_of_latest_heat(history, policy) == 173
 
-  history.record([183, 184, 185], 900)
+  add_hours(edit history, [183, 184, 185], 900)
   expect start_of_latest_heat(history, policy) == 183
 }
 
 test "her latest heat is the latest by the clock, whichever was saved last" {
   var history = History.new("daisy")
-  history.record([720, 721, 722], 900)
-  history.record([240, 241, 242], 900)
+  add_hours(edit history, [720, 721, 722], 900)
+  add_hours(edit history, [240, 241, 242], 900)
   for number in 0..30 {
-    history.record(day(number).filter(hour => not history.hours.has(hour)), 200)
+    add_hours(edit history, day(number).filter(hour => not history.hours.has(hour)), 200)
   }
 
   expect start_of_latest_heat(history, policy) == 720
