@@ -12,12 +12,12 @@ import ./activity { Download, Hour, Tally }
 import ./baseline { Days }
 import ./breeding { Breeding, Wait }
 import ./diary { Diary }
-import ./heat { Heat }
 import ./history { History }
 import ./names { key_of }
 import ./raised { Percent, Policy }
 import ./report { Entry }
 import ./stillness { is_in_still_stretch }
+import ./verdict { Heat, assess, heat_of }
 
 // A history is only ever replaced whole, by save_download.
 claim never uses files except [io.read, io.make_folders, io.update, zone.local, system.time_zone]
@@ -196,7 +196,7 @@ fn assess_cow(
   }
 
   // She's judged against that history, on the hours that were added alone.
-  claim before heat.assess(judged, judged_hours, rules) {
+  claim before assess(judged, judged_hours, rules) {
     rules == policy
       and last save_download(_, _, added) returned saved
       and identical(judged, saved)
@@ -226,9 +226,9 @@ fn assess_cow(
   }
 
   // Her heat is found in that history, and is only a flagged one if she's flagged.
-  claim before heat.heat_of(searched, given, rules) {
+  claim before heat_of(searched, given, rules) {
     rules == policy
-      and last heat.assess(judged, _, _) returned verdict
+      and last assess(judged, _, _) returned verdict
       and identical(searched, judged)
       and given == verdict
   }
@@ -260,13 +260,13 @@ fn assess_cow(
     return Outcome { entry, problems }
   }
 
-  verdict = heat.assess(updated, hours.keys(), policy)
+  verdict = assess(updated, hours.keys(), policy)
   var entry = Entry.of_verdict(updated, verdict, still, policy, local)
   if not unused.is_empty() { entry.add_note("part of her file couldn't be used") }
   Outcome {
     entry,
     problems,
-    heat: if finds_heat { heat.heat_of(updated, verdict, policy) } else { none },
+    heat: if finds_heat { heat_of(updated, verdict, policy) } else { none },
   }
 }
 

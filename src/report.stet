@@ -5,10 +5,10 @@ import zone { Zone }
 import ./activity { Hour, start_of }
 import ./breeding { Advice, Due }
 import ./diary { Day }
-import ./heat { Verdict }
 import ./history { History }
 import ./raised { Policy, raised_hours }
 import ./stillness { StillStretch }
+import ./verdict { Verdict }
 
 const date_and_time = "%Y-%m-%d %H:%M"
 
