@@ -37,6 +37,7 @@ pub spec fn Verdict.can_be_shown(self, history: History, policy: Policy) -> Bool
   }
 }
 
+// Whether she's only flagged for whole runs, and for at least one.
 pub spec fn Verdict.has_real_runs(self, history: History, policy: Policy) -> Bool {
   if self is :in_heat(runs) {
     runs.size > 0 and every run in runs { is_run(history, run, policy) }
@@ -82,85 +83,10 @@ fn closing_rise(history: History, hours: [Hour], policy: Policy) -> Rise? {
   Rise { first, last }
 }
 
-// Judges the hours of a download, which has to be in the history already.
+// Judges the hours of a download, which has to be in the history already. The lemmas below say who
+// gets each verdict.
 pub fn assess(history: History, hours: [Hour], policy: Policy) -> Verdict {
-  // With too few baseline days in every hour she's not yet assessable, whatever she did, unless
-  // she's flagged on other hours that have enough.
-  spec has_no_baseline = not hours.is_empty() and every hour in hours {
-    earlier_rates(history, hour, policy.window).size < policy.min_days
-  }
-
-  claim if has_no_baseline { result is :not_yet_assessable(_) | :in_heat(_) }
-  claim if result is :in_heat(runs) {
-    every run in runs {
-      earlier_rates(history, run.first, policy.window).size >= policy.min_days
-    }
-  }
-
-  // She's only told so for that, or for a blind spot, and she's given the download's count.
-  claim if result is :not_yet_assessable(days) {
-    (has_no_baseline or has_blind_spot(history, hours, policy.window, policy.min_days))
-      and days == baseline_days(history, hours, policy.window)
-      and days < policy.min_days
-  }
-
-  // Where a whole heat could have gone unseen for want of a baseline, she's never cleared, it isn't
-  // blamed on the recording, and she isn't told that she has more days than those hours do.
-  claim every first in hours {
-    if could_hold_a_heat(history, hours, first) {
-      match result {
-        :in_heat(_) => true
-        :not_yet_assessable(days) => not all_lack_days(history, first, policy.window, days)
-        :worth_watching(_) | :no_sign(_) | :too_little_recorded =>
-          not all_lack_days(history, first, policy.window, policy.min_days)
-      }
-    }
-  }
-
-  // She's flagged only for whole runs. They reach into the download, or if none does, they're those
-  // of the recent heat at its last hour that counts.
   claim result.has_real_runs(history, policy)
-  claim if result is :in_heat(runs) {
-    if any hour in hours { is_in_a_run(history, hour, policy) } {
-      every run in runs {
-        any hour in hours { run.first <= hour <= run.last }
-      }
-    } else {
-      last_that_counts(history, hours) is some(last) and is_recent_heat(history, runs, last, policy)
-    }
-  }
-
-  // No run that reaches into the download is missed.
-  claim every hour in hours {
-    if is_in_a_run(history, hour, policy) {
-      result is :in_heat(runs) and any run in runs { run.first <= hour <= run.last }
-    }
-  }
-
-  // While there may still be time to inseminate her, she's flagged.
-  claim every last in hours {
-    if is_last_that_counts(history, hours, last) {
-      every began in max(0, last - 17)..=last {
-        if begins_a_heat(history, began, policy) { result is :in_heat(_) }
-      }
-    }
-  }
-
-  // A cow that was busy when the download ended is never cleared, or passed over for few hours.
-  claim every last in hours {
-    if is_last_that_counts(history, hours, last) and is_raised(history, last, policy) {
-      result is not :no_sign(_) | :too_little_recorded
-    }
-  }
-
-  // She's only worth watching for that, and is given the whole rise up to then.
-  claim if result is :worth_watching(rise) { is_closing_rise(history, hours, rise, policy) }
-
-  // She's only cleared on three or more hours, and only passed over for want of them.
-  spec assessable = hours.filter(hour => can_be_assessed(history, hour, policy))
-  claim if result is :no_sign(cleared) { cleared == assessable and cleared.size >= 3 }
-  claim if result is :too_little_recorded { assessable.size < 3 }
-
   claim result.can_be_shown(history, policy)
 
   runs = runs_reaching(history, hours.sorted(), policy)
@@ -194,6 +120,118 @@ pub fn heat_of(history: History, verdict: Verdict, policy: Policy) -> Heat? {
   :in_heat(runs) = verdict else return :latest(try start_of_latest_heat(history, policy))
   last = runs.last() else panic("she's only flagged for some run")
   :flagged(start_of_heat(history, last, policy))
+}
+
+// The rest states the rules for the prover.
+
+pub proof fn who_is_flagged(history: History, hours: [Hour], policy: Policy) {
+  // Her runs reach into the download, or if none does, they're those of the recent heat at its last
+  // hour that counts.
+  claim if assess(history, hours, policy) returns verdict {
+    if verdict is :in_heat(runs) {
+      if any hour in hours { is_in_a_run(history, hour, policy) } {
+        every run in runs {
+          any hour in hours { run.first <= hour <= run.last }
+        }
+      } else {
+        last_that_counts(history, hours) is some(last)
+          and is_recent_heat(history, runs, last, policy)
+      }
+    }
+  }
+
+  // Each begins with an hour that has enough baseline days.
+  claim if assess(history, hours, policy) returns verdict {
+    if verdict is :in_heat(runs) {
+      every run in runs {
+        earlier_rates(history, run.first, policy.window).size >= policy.min_days
+      }
+    }
+  }
+
+  // No run that reaches into the download is missed.
+  claim if assess(history, hours, policy) returns verdict {
+    every hour in hours {
+      if is_in_a_run(history, hour, policy) {
+        verdict is :in_heat(runs) and any run in runs { run.first <= hour <= run.last }
+      }
+    }
+  }
+
+  // While there may still be time to inseminate her, she's flagged.
+  claim if assess(history, hours, policy) returns verdict {
+    every last in hours {
+      if is_last_that_counts(history, hours, last) {
+        every began in max(0, last - 17)..=last {
+          if begins_a_heat(history, began, policy) { verdict is :in_heat(_) }
+        }
+      }
+    }
+  }
+}
+
+pub proof fn who_is_not_yet_assessable(history: History, hours: [Hour], policy: Policy) {
+  // With too few baseline days in every hour she's not yet assessable, whatever she did, unless
+  // she's flagged on other hours that have enough.
+  spec has_no_baseline = not hours.is_empty() and every hour in hours {
+    earlier_rates(history, hour, policy.window).size < policy.min_days
+  }
+
+  claim if assess(history, hours, policy) returns verdict {
+    if has_no_baseline { verdict is :not_yet_assessable(_) | :in_heat(_) }
+  }
+
+  // She's only told so for that, or for a blind spot, and she's given the download's count.
+  claim if assess(history, hours, policy) returns verdict {
+    if verdict is :not_yet_assessable(days) {
+      (has_no_baseline or has_blind_spot(history, hours, policy.window, policy.min_days))
+        and days == baseline_days(history, hours, policy.window)
+        and days < policy.min_days
+    }
+  }
+
+  // Where a whole heat could have gone unseen for want of a baseline, she's never cleared, it isn't
+  // blamed on the recording, and she isn't told that she has more days than those hours do.
+  claim if assess(history, hours, policy) returns verdict {
+    every first in hours {
+      if could_hold_a_heat(history, hours, first) {
+        match verdict {
+          :in_heat(_) => true
+          :not_yet_assessable(days) => not all_lack_days(history, first, policy.window, days)
+          :worth_watching(_) | :no_sign(_) | :too_little_recorded =>
+            not all_lack_days(history, first, policy.window, policy.min_days)
+        }
+      }
+    }
+  }
+}
+
+pub proof fn who_is_worth_watching(history: History, hours: [Hour], policy: Policy) {
+  // A cow that was busy when the download ended is never cleared, or passed over for few hours.
+  claim if assess(history, hours, policy) returns verdict {
+    every last in hours {
+      if is_last_that_counts(history, hours, last) and is_raised(history, last, policy) {
+        verdict is not :no_sign(_) | :too_little_recorded
+      }
+    }
+  }
+
+  // She's only worth watching for that, and is given the whole rise up to then.
+  claim if assess(history, hours, policy) returns verdict {
+    if verdict is :worth_watching(rise) { is_closing_rise(history, hours, rise, policy) }
+  }
+}
+
+pub proof fn who_is_cleared(history: History, hours: [Hour], policy: Policy) {
+  // She's only cleared on three or more hours, and only passed over for want of them.
+  spec assessable = hours.filter(hour => can_be_assessed(history, hour, policy))
+  claim if assess(history, hours, policy) returns verdict {
+    if verdict is :no_sign(cleared) { cleared == assessable and cleared.size >= 3 }
+  }
+
+  claim if assess(history, hours, policy) returns verdict {
+    if verdict is :too_little_recorded { assessable.size < 3 }
+  }
 }
 
 // One hour never hides a heat or splits it, whatever is wrong with that hour.
