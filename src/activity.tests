@@ -1,7 +1,18 @@
 import math { tau }
 import random
-import ./collars { midnight, minute, record, standing, upright }
+import ./collars { midnight, record, standing, upright }
 import ./vec3 { Vec3 }
+
+// A minute's recording from `start`, at four records a second, with up to 60 jolts in it.
+fn minute(start: Int, steps: Int) -> List<u8> {
+  var file = List<u8>()
+  for index in 0..240 {
+    is_jolt = index % 4 == 2 and index / 4 < steps
+    file.append(record(start + index * 250, upright * if is_jolt { 1.5 } else { 1.0 }))
+  }
+
+  file
+}
 
 const first_hour = midnight / hour_ms
 

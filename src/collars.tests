@@ -5,6 +5,11 @@ import ./vec3 { Vec3 }
 // 2027-01-07 00:00 UTC.
 pub const midnight = 1_799_280_000_000
 
+// A time in January 2027, in UTC, as a record has it.
+pub fn january(day: Int, hour: Int = 0, minute: Int = 0) -> Int {
+  midnight + (((day - 7) * 24 + hour) * 60 + minute) * 60_000
+}
+
 pub const upright = Vec3 { x: 0.0, y: 0.0, z: 1.0 }
 
 pub fn record(time: Int, acceleration: Vec3) -> List<u8> {
@@ -24,24 +29,28 @@ pub fn standing(records: Int) -> List<u8> {
   file
 }
 
-// A minute's recording from `start`, at four records a second, with up to 60 jolts in it.
-pub fn minute(start: Int, steps: Int) -> List<u8> {
-  var file = List<u8>()
-  for index in 0..240 {
-    is_jolt = index % 4 == 2 and index / 4 < steps
-    file.append(record(start + index * 250, upright * if is_jolt { 1.5 } else { 1.0 }))
+// An unbroken recording at one record a second, with these steps spread evenly over it. There's
+// room for one in every three seconds.
+pub fn recording(start: Int, minutes: Int, steps: Int) -> List<u8> {
+  require steps <= minutes * 20
+
+  room = minutes * 20
+  var file = List<u8>(), taken = 0
+  for second in 0..=minutes * 60 {
+    is_jolt = second % 3 == 2 and taken < (second / 3 + 1) * steps / room
+    if is_jolt { taken += 1 }
+    file.append(record(start + second * 1000, upright * if is_jolt { 1.5 } else { 1.0 }))
   }
 
   file
 }
 
-// A download that starts on the given day and hour. It has the first `minutes` of each hour, with
-// that hour's entry in `paces` as the steps in each minute.
-pub fn download(day: Int, hour: Int, paces: [Int], minutes: Int = 21) -> List<u8> {
+// A download that has the first `minutes` of each hour from `start` on. Each of the `paces` is one
+// hour's steps an hour, as the report would give them.
+pub fn download(start: Int, paces: [Int], minutes: Int = 20) -> List<u8> {
   var file = List<u8>()
   for index, pace in paces {
-    start = midnight + (day * 24 + hour + index) * 3_600_000
-    for past in 0..minutes { file.append(minute(start + past * 60_000, pace)) }
+    file.append(recording(start + index * 3_600_000, minutes, pace * minutes / 60))
   }
 
   file

@@ -5,7 +5,7 @@ import server/scenarios {
   start_command, write_file,
 }
 import ./activity { hour_ms }
-import ./collars { download, midnight, minute, record, standing, upright }
+import ./collars { download, january, midnight, record, recording, standing, upright }
 import ./model { Cow, Note, Plan, Rules, Walk }
 
 fn with_tool(scene: fn()) { scenarios.run(main, autostart: false, scene) }
@@ -17,11 +17,14 @@ expect cow_of("in/.bin") == ".bin"
 
 test "each cow is compared with her own earlier days" with scenarios {
   with_tool(() => {
-    write_file("calm.bin", download(-1, 2, [3, 3, 3]))
-    write_file("lively.bin", download(-1, 2, [15, 15, 15]))
+    write_file("calm.bin", download(january(6, 2), [180, 180, 180]))
+    write_file("lively.bin", download(january(6, 2), [900, 900, 900]))
     expect run_command("--history herd --min-days 1 calm.bin lively.bin").exit_code == 0
 
-    for cow in ["calm", "lively", "new"] { write_file("{cow}.bin", download(0, 2, [15, 15, 15])) }
+    for cow in ["calm", "lively", "new"] {
+      write_file("{cow}.bin", download(january(7, 2), [900, 900, 900]))
+    }
+
     command = "--history herd --min-days 1 new.bin lively.bin calm.bin"
     stdout = """
       Likely in heat: 1 cow
@@ -46,10 +49,10 @@ test "each cow is compared with her own earlier days" with scenarios {
 
 test "a damaged or missing file is reported, and the rest is still assessed" with scenarios {
   with_tool(() => {
-    write_file("a.bin", download(-1, 2, [3, 3, 3]))
+    write_file("a.bin", download(january(6, 2), [180, 180, 180]))
     expect run_command("--history herd a.bin").exit_code == 0
 
-    write_file("a.bin", download(0, 2, [15, 15, 15]) + [1, 2, 3])
+    write_file("a.bin", download(january(7, 2), [900, 900, 900]) + [1, 2, 3])
     write_file("c.bin", "")
     write_file("d.bin", standing(3)[..40] + [0x00, 0x7e])
     expect run_command("--history herd --min-days 1 a.bin b.bin c.bin d.bin") == CommandResult {
@@ -67,7 +70,7 @@ test "a damaged or missing file is reported, and the rest is still assessed" wit
 
         """,
       stderr: """
-        collar: a.bin: reading ended at byte offset 211680: the record's length is 3, not 14
+        collar: a.bin: reading ended at byte offset 50442: the record's length is 3, not 14
         collar: b.bin: no such file or folder
         collar: c.bin: the file has no recorded time
         collar: d.bin: skipped 1 record with a reading that isn't a finite number
@@ -79,9 +82,9 @@ test "a damaged or missing file is reported, and the rest is still assessed" wit
 
 test "a wrong length in mid-file keeps the hours before it, and none after it" with scenarios {
   with_tool(() => {
-    write_history([-1], 180)
-    before = download(0, 0, [15, 15, 15])
-    write_file("a.bin", before + [1, 2, 3] + download(0, 3, [15]))
+    write_history([january(6)], 180)
+    before = download(january(7), [900, 900, 900])
+    write_file("a.bin", before + [1, 2, 3] + download(january(7, 3), [900]))
     expect run_command("--history herd --min-days 1 a.bin") == CommandResult {
       exit_code: 1,
       stdout: """
@@ -91,7 +94,7 @@ test "a wrong length in mid-file keeps the hours before it, and none after it" w
 
         """,
       stderr: """
-        collar: a.bin: reading ended at byte offset 211680: the record's time is impossible, so the one at 211666 may have the wrong length
+        collar: a.bin: reading ended at byte offset 50442: the record's time is impossible, so the one at 50428 may have the wrong length
 
         """,
     }
@@ -150,7 +153,7 @@ test "a download with no recorded time is a fault, isn't assessed, and adds no h
 
   with_tool(() => {
     command = "--history herd --min-days 1 a.bin"
-    write_file("a.bin", if has_baseline { download(-1, 0, [3]) } else { [] })
+    write_file("a.bin", if has_baseline { download(january(6), [180]) } else { [] })
     expect run_command(command).exit_code == if has_baseline { 0 } else { 1 }
     saved = read_file_bytes("herd/a.history")
 
@@ -170,7 +173,7 @@ test "a download with no recorded time is a fault, isn't assessed, and adds no h
 test "an empty file is named, and the rest of the herd is still assessed" with scenarios {
   with_tool(() => {
     write_file("0412.bin", "")
-    write_file("0555.bin", download(-6, 2, [1], minutes: 1))
+    write_file("0555.bin", download(january(1, 2), [60], minutes: 1))
     expect run_command("--history herd 0412.bin 0555.bin") == CommandResult {
       exit_code: 1,
       stdout: """
@@ -238,13 +241,13 @@ test "a report that nobody receives is a failure" with scenarios {
 test "a heat that spans midnight and two downloads is reported whole" with scenarios {
   with_tool(() => {
     command = "--history herd --min-days 1 a.bin"
-    write_file("a.bin", download(-1, 22, [3, 3, 3]))
+    write_file("a.bin", download(january(6, 22), [180, 180, 180]))
     expect run_command(command).exit_code == 0
 
-    write_file("a.bin", download(0, 22, [15, 15]))
+    write_file("a.bin", download(january(7, 22), [900, 900]))
     expect run_command(command).stdout.starts_with("Likely in heat: 0 cows")
 
-    write_file("a.bin", download(1, 0, [15]))
+    write_file("a.bin", download(january(8), [900]))
     expect run_command(command).stdout.contains("a  2027-01-07 22:00 to 2027-01-08 01:00")
   })
 }
@@ -252,12 +255,12 @@ test "a heat that spans midnight and two downloads is reported whole" with scena
 test "a heat that's over isn't flagged again by later downloads" with scenarios {
   with_tool(() => {
     command = "--history herd --min-days 1 a.bin"
-    for day, pace in [3, 3, 15] {
-      write_file("a.bin", download(day, 2, [pace, pace, pace]))
-      expect run_command(command).stdout.starts_with("Likely in heat: 1 cow") == (day == 2)
+    for (day, pace) in [(7, 180), (8, 180), (9, 900)] {
+      write_file("a.bin", download(january(day, 2), [pace, pace, pace]))
+      expect run_command(command).stdout.starts_with("Likely in heat: 1 cow") == (day == 9)
     }
 
-    write_file("a.bin", download(3, 2, [3, 3, 3]))
+    write_file("a.bin", download(january(10, 2), [180, 180, 180]))
     expect run_command(command) == CommandResult {
       stdout: """
         Likely in heat: 0 cows
@@ -269,21 +272,14 @@ test "a heat that's over isn't flagged again by later downloads" with scenarios 
   })
 }
 
-// Her recording from one minute up to another, both counted from the midnight that starts today.
-fn recording(from: Int, to: Int, pace: Int) -> List<u8> {
-  var file = List<u8>()
-  for minutes in from..to { file.append(minute(midnight + minutes * 60_000, pace)) }
-  file
-}
-
 test "a cow isn't cleared on her evening, when the rest of her day has no baseline yet"
     with scenarios {
   with_tool(() => {
     command = "--history herd --min-days 1 a.bin"
-    write_file("a.bin", download(-1, 21, [3, 3, 3]))
+    write_file("a.bin", download(january(6, 21), [180, 180, 180]))
     expect run_command(command).exit_code == 0
 
-    write_file("a.bin", download(0, 18, [15, 15, 15, 3, 3, 3]))
+    write_file("a.bin", download(january(7, 18), [900, 900, 900, 180, 180, 180]))
     expect run_command(command) == CommandResult {
       stdout: "Likely in heat: 0 cows\nNot yet assessable: 1 cow\n  a  0 of 1 baseline days\n",
     }
@@ -291,10 +287,10 @@ test "a cow isn't cleared on her evening, when the rest of her day has no baseli
 }
 
 test "a day that ends in the hour that it began in is no baseline day for itself" with scenarios {
-  start = 6 * 60 + each(10, 30)
+  minute = each(10, 30)
   with_tool(() => {
     for day in 0..2 {
-      write_file("a.bin", recording(start + day * 1440, start + (day + 1) * 1440, 3))
+      write_file("a.bin", recording(january(7 + day, 6, minute), minutes: 24 * 60, steps: 24 * 180))
       expect run_command("--history herd --min-days 2 a.bin") == CommandResult {
         stdout: "Likely in heat: 0 cows\nNot yet assessable: 1 cow\n  a  {day} of 2 baseline days\n",
       }
@@ -302,11 +298,11 @@ test "a day that ends in the hour that it began in is no baseline day for itself
   })
 }
 
-// Gives cow a the same steps in each of the first three hours of these days, counted from today.
-fn write_history(days: [Int], steps: Int) {
+// Gives cow a the same steps in each of the three hours from each of these times.
+fn write_history(starts: [Int], steps: Int) {
   var saved = History.new("a")
-  for day in days {
-    first = midnight / hour_ms + 24 * day
+  for start in starts {
+    first = start / hour_ms
     saved.add(
       Map.of([first, first + 1, first + 2], hour => (hour, Tally { steps, recorded_ms: hour_ms }))
     )
@@ -325,8 +321,9 @@ test "a baseline reaches back 10 days and needs 7, unless the options say otherw
   )
 
   with_tool(() => {
-    write_history([-1, -2, -3, -4, -9, -10, -11, -14, -365, -366], 200)
-    write_file("a.bin", download(0, 0, [3]))
+    days_before = [1, 2, 3, 4, 9, 10, 11, 14, 365, 366]
+    write_history(days_before.map(count => january(7 - count)), 200)
+    write_file("a.bin", download(january(7), [180]))
     expect run_command("--history herd a.bin {options}") == CommandResult {
       stdout: "Likely in heat: 0 cows\nNot yet assessable: 1 cow\n  a  {days} baseline days\n",
     }
@@ -338,8 +335,8 @@ test "heat takes a rise of 100%, unless the options say otherwise" with scenario
     each(("", 450, true), ("", 451, false), ("--rise 50", 600, true), ("--rise 50", 601, false))
 
   with_tool(() => {
-    write_history([-1, -2, -3, -4, -5, -6, -7], usual)
-    write_file("a.bin", download(0, 0, [15, 15, 15]))
+    write_history([1, 2, 3, 4, 5, 6, 7].map(day => january(day)), usual)
+    write_file("a.bin", download(january(8), [900, 900, 900]))
     stdout = run_command("--history herd a.bin {options}").stdout
     expect stdout.ends_with("900 steps an hour against her usual {usual}\n")
     expect stdout.starts_with("Likely in heat: 1 cow") == is_heat
@@ -349,12 +346,12 @@ test "heat takes a rise of 100%, unless the options say otherwise" with scenario
 test "a still collar doesn't clear her, and its days are no baseline" with scenarios {
   with_tool(() => {
     command = "--history herd --min-days 1 a.bin"
-    write_file("a.bin", download(0, 4, [3, 3, 3, 3, 3, 3]))
+    write_file("a.bin", download(january(7, 4), [180, 180, 180, 180, 180, 180]))
     expect run_command(command).exit_code == 0
 
-    for day in 1..=6 {
-      write_file("a.bin", download(day, 4, [0, 0, 0, 0, 0, 0]))
-      still = "no steps 2027-01-{(7 + day).zero_pad(2)} 04:00 to 10:00"
+    for day in 8..=13 {
+      write_file("a.bin", download(january(day, 4), [0, 0, 0, 0, 0, 0]))
+      still = "no steps 2027-01-{day.zero_pad(2)} 04:00 to 10:00"
       expect run_command(command) == CommandResult {
         exit_code: 1,
         stdout: "Likely in heat: 0 cows\nNot assessed: 1 cow\n  a  {still}, check her and her collar\n",
@@ -362,7 +359,7 @@ test "a still collar doesn't clear her, and its days are no baseline" with scena
       }
     }
 
-    write_file("a.bin", download(7, 4, [3, 3, 3, 3, 3, 3]))
+    write_file("a.bin", download(january(14, 4), [180, 180, 180, 180, 180, 180]))
     stdout = run_command(command).stdout
     expect stdout.starts_with("Likely in heat: 0 cows\nNo sign of heat: 1 cow\n")
     expect stdout.ends_with("180 steps an hour against her usual 180\n")
@@ -372,8 +369,8 @@ test "a still collar doesn't clear her, and its days are no baseline" with scena
 test "six hours without a step are a still stretch, however briefly recorded, and five aren't"
     with scenarios {
   with_tool(() => {
-    write_file("0412.bin", download(-6, 2, [0, 0, 0, 0, 0, 0], minutes: 1))
-    write_file("0555.bin", download(-6, 2, [0, 0, 0, 0, 0, 1], minutes: 1))
+    write_file("0412.bin", download(january(1, 2), [0, 0, 0, 0, 0, 0], minutes: 1))
+    write_file("0555.bin", download(january(1, 2), [0, 0, 0, 0, 0, 60], minutes: 1))
     expect run_command("--history herd 0412.bin 0555.bin") == CommandResult {
       exit_code: 1,
       stdout: """
@@ -391,8 +388,8 @@ test "six hours without a step are a still stretch, however briefly recorded, an
 
 test "still stretches come after her verdict, earliest first, and before any damage"
     with scenarios {
-  evening = download(-6, 16, [0, 0, 0, 0, 0, 0, 1], minutes: 1)
-  night = download(-6, 23, [0, 0, 0, 0, 0, 0], minutes: 1)
+  evening = download(january(1, 16), [0, 0, 0, 0, 0, 0, 60], minutes: 1)
+  night = download(january(1, 23), [0, 0, 0, 0, 0, 0], minutes: 1)
   file = each(evening + night, night + evening) + [1, 2, 3]
   with_tool(() => {
     write_file("0412.bin", file)
@@ -408,7 +405,7 @@ test "still stretches come after her verdict, earliest first, and before any dam
 
         """,
       stderr: """
-        collar: 0412.bin: reading ended at byte offset 43680: the record's length is 3, not 14
+        collar: 0412.bin: reading ended at byte offset 11102: the record's length is 3, not 14
         collar: 0412.bin: no steps 2027-01-01 16:00 to 22:00
         collar: 0412.bin: no steps 2027-01-01 23:00 to 2027-01-02 05:00
 
@@ -419,16 +416,16 @@ test "still stretches come after her verdict, earliest first, and before any dam
 
 test "the hours around a still stretch can flag her, but can't clear her" with scenarios {
   (pace, verdict) = each(
-    (3, "Likely in heat: 0 cows\nNot assessed: 1 cow\n  a"),
+    (180, "Likely in heat: 0 cows\nNot assessed: 1 cow\n  a"),
     (
-      15,
+      900,
       "Likely in heat: 1 cow\n  a  2027-01-07 01:00 to 04:00, 900 steps an hour against her usual 180\n   ",
     ),
   )
 
   with_tool(() => {
-    write_history([-1], 180)
-    write_file("a.bin", download(0, 0, [pace, pace, pace, 0, 0, 0, 0, 0, 0]))
+    write_history([january(6)], 180)
+    write_file("a.bin", download(january(7), [pace, pace, pace, 0, 0, 0, 0, 0, 0]))
     expect run_command("TZ=CET-1 --history herd --min-days 1 a.bin") == CommandResult {
       exit_code: 1,
       stdout: "{verdict}  no steps 2027-01-07 04:00 to 10:00, check her and her collar\n",
@@ -441,12 +438,12 @@ test "a still stretch leaves the hours that are saved as they are" with scenario
   with_tool(() => {
     // Downloads that split a stretch into shorter ones hide it.
     for hour in [0, 3] {
-      write_file("a.bin", download(0, hour, [0, 0, 0], minutes: 1))
+      write_file("a.bin", download(january(7, hour), [0, 0, 0], minutes: 1))
       expect run_command("--history herd a.bin").exit_code == 0
     }
 
     saved = read_file_bytes("herd/a.history")
-    write_file("a.bin", download(0, 0, [0, 0, 0, 0, 0, 0, 0]))
+    write_file("a.bin", download(january(7), [0, 0, 0, 0, 0, 0, 0]))
     expect run_command("--history herd a.bin").exit_code == 1
     expect read_file_bytes("herd/a.history") == saved
   })
@@ -454,7 +451,7 @@ test "a still stretch leaves the hours that are saved as they are" with scenario
 
 test "a still stretch is reported even if her history can't be updated" with scenarios {
   with_tool(() => {
-    write_file("a.bin", download(0, 0, [0, 0, 0, 0, 0, 0], minutes: 1))
+    write_file("a.bin", download(january(7), [0, 0, 0, 0, 0, 0], minutes: 1))
     write_file("herd/a.history", "junk")
     expect run_command("--history herd a.bin").stdout == """
       Likely in heat: 0 cows
@@ -469,12 +466,15 @@ test "a still stretch is reported even if her history can't be updated" with sce
 test "a heat that has just begun is worth watching, and comes after those in heat" with scenarios {
   with_tool(() => {
     command = "--history herd --min-days 1 a.bin b.bin c.bin"
-    for cow in ["a", "b", "c"] { write_file("{cow}.bin", download(0, 20, [3, 3, 3, 3])) }
+    for cow in ["a", "b", "c"] {
+      write_file("{cow}.bin", download(january(7, 20), [180, 180, 180, 180]))
+    }
+
     expect run_command(command).exit_code == 0
 
-    write_file("a.bin", download(1, 20, [3]))
-    write_file("b.bin", download(1, 20, [15, 3, 14, 16]))
-    write_file("c.bin", download(1, 20, [3, 15, 15, 15]))
+    write_file("a.bin", download(january(8, 20), [180]))
+    write_file("b.bin", download(january(8, 20), [900, 180, 840, 960]))
+    write_file("c.bin", download(january(8, 20), [180, 900, 900, 900]))
     expect run_command(command) == CommandResult {
       stdout: """
         Likely in heat: 1 cow
@@ -492,9 +492,9 @@ test "a heat that has just begun is worth watching, and comes after those in hea
 test "a rise is followed back into an earlier download, but not on into a later one"
     with scenarios {
   with_tool(() => {
-    write_history([-1], 180)
-    write_file("first/a.bin", download(0, 0, [10]))
-    write_file("second/a.bin", download(0, 1, [20]))
+    write_history([january(6)], 180)
+    write_file("first/a.bin", download(january(7), [600]))
+    write_file("second/a.bin", download(january(7, 1), [1200]))
     for (folder, pace) in [("first", 600), ("second", 900), ("first", 600)] {
       expect run_command("TZ=EST5 --history herd --min-days 1 {folder}/a.bin") == CommandResult {
         stdout: """
@@ -510,16 +510,16 @@ test "a rise is followed back into an earlier download, but not on into a later 
 
 test "a rise is worth watching though a few minutes or a still stretch follow it" with scenarios {
   (rest, line) = each(
-    (download(0, 3, [3], minutes: 19), ""),
+    (download(january(7, 3), [180], minutes: 19), ""),
     (
-      download(0, 3, [0, 0, 0, 0, 0, 0]),
+      download(january(7, 3), [0, 0, 0, 0, 0, 0]),
       "     no steps 2027-01-07 03:00 to 09:00, check her and her collar\n",
     ),
   )
 
   with_tool(() => {
-    write_history([-1], 180)
-    write_file("a.bin", download(0, 0, [3, 3, 15]) + rest)
+    write_history([january(6)], 180)
+    write_file("a.bin", download(january(7), [180, 180, 900]) + rest)
     result = run_command("--history herd --min-days 1 a.bin")
     expect result.exit_code == if line.is_empty() { 0 } else { 1 }
     expect result.stdout == """
@@ -535,11 +535,14 @@ test "an old file's line says when its last assessed hour ended" with scenarios 
   (zone_name, end) = each(("UTC", "2027-01-07 03:00"), ("EST5", "2027-01-06 22:00"))
   with_tool(() => {
     command = "TZ={zone_name} --history herd --min-days 1"
-    write_history([-1], 180)
+    write_history([january(6)], 180)
 
     // Its fourth hour has no baseline, and its fifth is too short to count.
-    write_file("old/a.bin", download(0, 0, [3, 3, 3, 3]) + download(0, 4, [3], minutes: 5))
-    write_file("new/a.bin", download(1, 0, [3, 3, 3]))
+    write_file(
+      "old/a.bin",
+      download(january(7), [180, 180, 180, 180]) + download(january(7, 4), [180], minutes: 5),
+    )
+    write_file("new/a.bin", download(january(8), [180, 180, 180]))
     for folder in ["old", "new"] {
       expect run_command("{command} {folder}/a.bin").exit_code == 0
     }
@@ -557,8 +560,8 @@ test "an old file's line says when its last assessed hour ended" with scenarios 
 
 test "short hours that a file has twice don't count, and can't flag her" with scenarios {
   with_tool(() => {
-    write_history([-1], 180)
-    once = download(0, 0, [15, 15, 15], minutes: 11)
+    write_history([january(6)], 180)
+    once = download(january(7), [900, 900, 900], minutes: 11)
     write_file("a.bin", once + once)
     expect run_command("--history herd --min-days 1 a.bin") == CommandResult {
       exit_code: 1,
@@ -569,20 +572,20 @@ test "short hours that a file has twice don't count, and can't flag her" with sc
              part of her file couldn't be used
 
         """,
-      stderr: "collar: a.bin: skipped 7,920 records with a repeated or earlier time\n",
+      stderr: "collar: a.bin: skipped 1,983 records with a repeated or earlier time\n",
     }
   })
 }
 
 test "a clock that sticks after two busy hours doesn't make a third" with scenarios {
-  var file = download(0, 0, [15, 15, 3])
-  last_time = midnight + 2 * hour_ms + 21 * 60_000 - 250
+  var file = download(january(7), [900, 900, 180])
+  last_time = january(7, 2, 20)
   for _ in 0..300 {
     file.append(record(last_time, upright * 1.5) + record(last_time, upright))
   }
 
   with_tool(() => {
-    write_history([-1], 180)
+    write_history([january(6)], 180)
     write_file("a.bin", file)
     expect run_command("--history herd --min-days 1 a.bin") == CommandResult {
       exit_code: 1,
@@ -617,32 +620,30 @@ test "a new cow's clock that sticks at the end of her file is reported" with sce
 }
 
 test "over four days a cow is new, cleared, worth watching and then not assessed" with scenarios {
-  // How many hours she has from 02:00, her steps in 20 minutes of each, and what the report says.
+  // How many hours she has from 02:00, her pace in each, and what the report says.
   days = [
-    (3, 70, "Not yet assessable: 1 cow\n  0412  0 of 1 baseline days"),
+    (3, 210, "Not yet assessable: 1 cow\n  0412  0 of 1 baseline days"),
     (
       3,
-      80,
+      240,
       "No sign of heat: 1 cow\n  0412  3 hours assessed up to 2027-01-02 05:00, 240 steps an hour against her usual 210",
     ),
     (
       1,
-      300,
+      900,
       "Worth watching: 1 cow\n  0412  raised since 2027-01-03 02:00, 900 steps an hour against her usual 240",
     ),
   ]
 
   with_tool(() => {
     command = "--history herd --min-days 1 0412.bin"
-    for day, (hours, steps, entry) in days {
-      first = 24 * (day - 6) + 2
-      walks = List.filled_by(hours, index => Walk { hour: first + index, minutes: 20, steps })
-      write_file("0412.bin", model.file_of(walks))
+    for index, (hours, pace, entry) in days {
+      write_file("0412.bin", download(january(1 + index, 2), List.filled(hours, pace)))
       expect run_command(command) == CommandResult { stdout: "Likely in heat: 0 cows\n{entry}\n" }
     }
 
-    short = Walk { hour: 24 * -3 + 2, minutes: 11, steps: 165 }
-    write_file("0412.bin", model.file_of([short, short]))
+    short = download(january(4, 2), [900], minutes: 11)
+    write_file("0412.bin", short + short)
     expect run_command(command) == CommandResult {
       exit_code: 1,
       stdout: """
@@ -702,7 +703,7 @@ test "a bad diary or time is refused, and nothing is saved" with scenarios {
 test "today is the local date on the machine's clock" with scenarios {
   (zone_name, exit_code) = each(("UTC", 0), ("EST5", 2))
   with_tool(() => {
-    scenarios.move_clock(Duration.from_ms(midnight + hour_ms - scenarios.checkpoint().at))
+    scenarios.move_clock(Duration.from_ms(january(7, 1) - scenarios.checkpoint().at))
     write_file("a.bin", standing(3))
     write_file("diary.txt", "2027-01-07 served a")
     expect run_command("TZ={zone_name} --history herd --diary diary.txt a.bin").exit_code
@@ -712,7 +713,7 @@ test "today is the local date on the machine's clock" with scenarios {
 
 test "a cow in the diary with no file is named, and her history is left alone" with scenarios {
   with_tool(() => {
-    write_history([-1], 180)
+    write_history([january(6)], 180)
     saved = read_file_bytes("herd/a.history")
     write_file("0412.bin", standing(3))
     write_file("diary.txt", "2026-09-01 calved a\n2026-09-01 empty 413\n2026-09-01 calved 0412\n")
@@ -736,16 +737,12 @@ test "a cow in the diary with no file is named, and her history is left alone" w
   })
 }
 
-// A download with 20 minutes of each of these hours, which count from the start of 2027-01-01.
-fn january(hours: [Int], steps: Int) -> List<u8> {
-  model.file_of(hours.map(hour => Walk { hour: hour - 6 * 24, minutes: 20, steps }))
-}
-
 // Gives cow 0412 a baseline on 1 January, and two files: a/ has that and a run from 02:00 on the
 // 2nd, and b/ has a run from 11:00, which is the same heat.
 fn write_two_runs() {
-  write_file("a/0412.bin", january([2, 3, 4, 11, 12, 13], 70) + january([26, 27, 28], 300))
-  write_file("b/0412.bin", january([35, 36, 37], 300))
+  baseline = download(january(1, 2), [210, 210, 210]) + download(january(1, 11), [210, 210, 210])
+  write_file("a/0412.bin", baseline + download(january(2, 2), [900, 900, 900]))
+  write_file("b/0412.bin", download(january(2, 11), [900, 900, 900]))
 }
 
 fn run_with_diary(text: Str, now: Str, rest: Str, zone_name: Str = "UTC") -> CommandResult {
@@ -841,10 +838,9 @@ test "advice goes by the farm's dates, and by hours that pass when its clocks ch
 
 test "advice is about her last listed run, and comes last" with scenarios {
   with_tool(() => {
-    write_file(
-      "0412.bin",
-      january([2, 3, 4, 12, 13, 14], 70) + january([26, 27, 28, 36, 37, 38], 300) + [1],
-    )
+    calm = [2, 12].map(hour => download(january(1, hour), [210, 210, 210]))
+    busy = [2, 12].map(hour => download(january(2, hour), [900, 900, 900]))
+    write_file("0412.bin", (calm + busy).join([]) + [1])
     expect run_with_diary("2026-09-01 calved 0412", "2027-01-02 15:00", "0412.bin").stdout == """
       Likely in heat: 1 cow
         0412  2027-01-02 02:00 to 05:00, 900 steps an hour against her usual 210
@@ -885,10 +881,10 @@ test "a due cow only moves if she showed no sign of heat" with scenarios {
       """
     expect run_with_diary(text, "2027-01-02 17:00", rest) == CommandResult { stdout }
 
-    for first in [11, 35] {
-      write_file("c/7.bin", january([first, first + 1, first + 2], 70))
+    for day in [1, 2] {
+      write_file("c/7.bin", download(january(day, 11), [210, 210, 210]))
       result = run_with_diary(text, "2027-01-02 17:00", "{rest} c/7.bin")
-      expect result.stdout.starts_with("{stdout}No sign of heat: 1 cow\n  7 ") == (first == 35)
+      expect result.stdout.starts_with("{stdout}No sign of heat: 1 cow\n  7 ") == (day == 2)
     }
   })
 }
@@ -1082,7 +1078,7 @@ test "a cow with no file is listed once, by the diary's name for her" with scena
 test "in separate runs, two ways to write a number keep their own histories" with scenarios {
   with_tool(() => {
     for day, cow in ["412", "0412"] {
-      write_file("{cow}.bin", download(day, 2, [3]))
+      write_file("{cow}.bin", download(january(7 + day, 2), [180]))
       expect run_command("--history herd --min-days 1 {cow}.bin") == CommandResult {
         stdout: "Likely in heat: 0 cows\nNot yet assessable: 1 cow\n  {cow}  0 of 1 baseline days\n",
       }
@@ -1148,7 +1144,8 @@ test "wherever diaries are named, her line is read or the command is refused" (s
 
   rng.shuffle(edit words)
   with_tool(() => {
-    write_file("0412.bin", january([2, 3, 4], 70) + january([26, 27, 28], 300))
+    baseline = download(january(1, 2), [210, 210, 210])
+    write_file("0412.bin", baseline + download(january(2, 2), [900, 900, 900]))
     write_file("vet.txt", "2026-12-01 in-calf 412\n")
     write_file("farm.txt", "2026-06-01 calved 412\n")
     write_file("blank.txt", "")
@@ -1181,18 +1178,17 @@ test "two files for one number are refused, with or without a diary" with scenar
   })
 }
 
-// Saves a baseline of 210 steps an hour for cow 0412, from these hours of 1 January.
-fn save_baseline(hours: [Int]) {
-  write_file("0412.bin", january(hours, 70))
+// Saves a baseline of 210 steps an hour for cow 0412, for this many hours from `start` on.
+fn save_baseline(start: Int, hours: Int) {
+  write_file("0412.bin", download(start, List.filled(hours, 210)))
   expect run_command("--history herd 0412.bin").exit_code == 0
 }
 
 test "a dip every third hour doesn't hide a long heat" with scenarios {
-  hours = List.filled_by(15, index => 2 + index)
-  today = hours.map(hour => january([24 + hour], if hour % 3 == 1 { 130 } else { 300 }))
+  paces = List.filled_by(15, index => if index % 3 == 2 { 390 } else { 900 })
   with_tool(() => {
-    save_baseline(hours)
-    write_file("0412.bin", today.join([]))
+    save_baseline(january(1, 2), hours: 15)
+    write_file("0412.bin", download(january(2, 2), paces))
     stdout = flagged_report("2027-01-02 02:00 to 16:00", "inseminate now, until 2027-01-02 20:00")
     expect run_with_diary("2026-09-01 calved 412", "2027-01-02 17:00", "0412.bin")
       == CommandResult { stdout }
@@ -1200,20 +1196,20 @@ test "a dip every third hour doesn't hide a long heat" with scenarios {
 }
 
 test "a download's pause doesn't hide a heat, then or when she's due" with scenarios {
-  six = -5 * 1440 + 6 * 60
   text = "2026-09-01 calved 412"
   with_tool(() => {
-    save_baseline([4, 5, 6, 7, 8, 9])
-    write_file("0412.bin", january([28, 29], 300) + recording(six, six + 18, 15))
+    save_baseline(january(1, 4), hours: 6)
+    until_pause = download(january(2, 6), [900], minutes: 18)
+    write_file("0412.bin", download(january(2, 4), [900, 900]) + until_pause)
     expect run_with_diary(text, "2027-01-02 06:30", "0412.bin").stdout.contains("Worth watching")
 
-    rest = recording(six + 43, six + 180, 15) + january([33], 70)
-    write_file("0412.bin", rest)
+    until_nine = recording(january(2, 6, 43), minutes: 137, steps: 137 * 15)
+    write_file("0412.bin", until_nine + download(january(2, 9, 1), [210]))
     expect run_with_diary(text, "2027-01-02 12:00", "0412.bin") == CommandResult {
       stdout: flagged_report("2027-01-02 04:00 to 09:00", "inseminate now, until 2027-01-02 22:00"),
     }
 
-    write_file("0412.bin", download(16, 4, [3]))
+    write_file("0412.bin", download(january(23, 4), [180]))
     stdout = run_with_diary(text, "2027-01-23 06:00", "0412.bin").stdout
     expect stdout.ends_with("due in heat, 21 days after 2027-01-02\n")
   })
@@ -1221,12 +1217,12 @@ test "a download's pause doesn't hide a heat, then or when she's due" with scena
 
 // Gives cow 0412 a heat from 03:00 to 08:00 on 2 January, whose middle hour wasn't recorded.
 fn write_heat_with_a_gap() {
-  var file = january([-42, 3, 4, 7], 70)
-  for (hour, steps) in [(27, 280), (28, 320), (30, 310), (31, 290)] {
-    file.append(january([hour], steps))
-  }
-
-  write_file("a/0412.bin", file)
+  // The hour from 06:00 has its baseline from 30 December.
+  baseline = download(january(1, 6) - 48 * hour_ms, [210])
+    + download(january(1, 3), [210, 210])
+    + download(january(1, 7), [210])
+  heat = download(january(2, 3), [840, 960]) + download(january(2, 6), [930, 870])
+  write_file("a/0412.bin", baseline + heat)
 }
 
 test "an hour that wasn't recorded doesn't split a run" with scenarios {
@@ -1243,12 +1239,12 @@ test "the next download doesn't clear her while it's time to inseminate" with sc
   text = "2026-09-01 calved 412"
   times = "2027-01-02 01:00 to 05:00"
   with_tool(() => {
-    save_baseline(List.filled_by(12, hour => hour))
-    write_file("0412.bin", january([25, 26, 27, 28], 300) + january([29], 70))
+    save_baseline(january(1), hours: 12)
+    write_file("0412.bin", download(january(2, 1), [900, 900, 900, 900, 210]))
     expect run_with_diary(text, "2027-01-02 06:00", "0412.bin")
       == CommandResult { stdout: flagged_report(times, "inseminate 2027-01-02 07:00 to 19:00") }
 
-    write_file("0412.bin", january([30, 31, 32, 33, 34, 35], 70))
+    write_file("0412.bin", download(january(2, 6), List.filled(6, 210)))
     expect run_with_diary(text, "2027-01-02 12:00", "0412.bin")
       == CommandResult { stdout: flagged_report(times, "inseminate now, until 2027-01-02 19:00") }
 
@@ -1261,8 +1257,8 @@ test "the next download doesn't clear her while it's time to inseminate" with sc
 test "a heat's 18th hour flags her, even with no baseline, and its 19th doesn't" with scenarios {
   with_tool(() => {
     write_heat_with_a_gap()
-    write_file("b/0412.bin", january([44], 70))
-    write_file("c/0412.bin", january([45], 70))
+    write_file("b/0412.bin", download(january(2, 20), [210]))
+    write_file("c/0412.bin", download(january(2, 21), [210]))
     expect run_command("--history herd a/0412.bin").exit_code == 0
 
     stdout = flagged_report("2027-01-02 03:00 to 08:00", "inseminate now, until 2027-01-02 21:00")
@@ -1278,7 +1274,7 @@ test "a reset clock, or a lost first byte, is damage at offset 0" with scenarios
   with_tool(() => {
     write_file("0230.bin", standing(9))
     write_file("0412.bin", standing(9)[1..])
-    write_file("0555.bin", minute(256, 15))
+    write_file("0555.bin", download(256, [900], minutes: 1))
     expect run_command("--history herd --min-days 1 0230.bin 0412.bin 0555.bin") == CommandResult {
       exit_code: 1,
       stdout: """
@@ -1307,8 +1303,8 @@ test "a reset clock, or a lost first byte, is damage at offset 0" with scenarios
 
 test "a history that already has hours from 1970 keeps them, and is still added to" with scenarios {
   with_tool(() => {
-    write_history([-20_825, -1], 180)
-    write_file("a.bin", download(0, 0, [3, 3, 3]))
+    write_history([0, january(6)], 180)
+    write_file("a.bin", download(january(7), [180, 180, 180]))
     result = run_command("--history herd --min-days 1 a.bin")
     expect result.exit_code == 0 and result.stdout.contains("No sign of heat")
 
@@ -1320,7 +1316,7 @@ test "a history that already has hours from 1970 keeps them, and is still added 
 // Leaves a cow with a history, and two more downloads that aren't in it yet.
 fn prepare_downloads() {
   for day, folder in ["mon", "tue", "wed"] {
-    write_file("{folder}/a.bin", minute(midnight + day * 86_400_000, 5))
+    write_file("{folder}/a.bin", download(january(7 + day), [300], minutes: 1))
   }
 
   expect run_command("--history herd mon/a.bin").exit_code == 0

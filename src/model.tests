@@ -1,23 +1,14 @@
 // A slow, plain version of the whole command, written from README.md and NOTES.md. It shares no
 // code with the program. Its hours are counted from the midnight that starts 2027-01-07.
 import time
-import ./collars { midnight, record, upright }
+import ./collars { midnight, recording }
 
 // An unbroken recording from the start of an hour.
 pub data Walk { hour: Int, minutes: Int, steps: Int }
 
-// The collar's file for these walks, at one record a second.
+// The collar's file for these walks.
 pub fn file_of(walks: [Walk]) -> List<u8> {
-  var file = List<u8>()
-  for walk in walks {
-    for second in 0..=walk.minutes * 60 {
-      is_jolt = second % 3 == 2 and second / 3 < walk.steps
-      time = midnight + (walk.hour * 3600 + second) * 1000
-      file.append(record(time, upright * if is_jolt { 1.5 } else { 1.0 }))
-    }
-  }
-
-  file
+  walks.map(walk => recording(midnight + walk.hour * 3_600_000, walk.minutes, walk.steps)).join([])
 }
 
 pub data Rules { window: Int, min_days: Int, rise: Int }
