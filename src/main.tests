@@ -4,11 +4,14 @@ import server/scenarios {
   check_all_or_nothing, check_concurrent, CommandResult, read_file_bytes, run_command,
   start_command, write_file,
 }
-import ./activity { hour_ms }
 import ./collars { download, january, midnight, record, recording, standing, upright }
 import ./model { Cow, Note, Plan, Rules, Walk }
+import ./scenes/farm {
+  british, expect_refused, flagged_report, run_on_new_cows, run_with_diary, save_baseline,
+  saved_history, write_heat_with_a_gap, write_history, write_two_runs,
+}
 
-fn with_tool(scene: fn()) { scenarios.run(main, autostart: false, scene) }
+pub fn with_tool(scene: fn()) { scenarios.run(main, autostart: false, scene) }
 
 expect cow_of("in/2027.01.07/0412.bin") == "0412"
 expect cow_of("Daisy") == "Daisy"
@@ -99,7 +102,7 @@ test "a wrong length in mid-file keeps the hours before it, and none after it" w
         """,
     }
 
-    expect history.load("a", read_file_bytes("herd/a.history")).hours.size == 6
+    expect saved_history("a").hours.size == 6
   })
 }
 
@@ -132,9 +135,7 @@ test "cows whose names differ only in case have their own histories" with scenar
   with_tool(() => {
     for cow in ["Mo", "mo"] { write_file("{cow}.bin", standing(3)) }
     expect run_command("--history herd Mo.bin mo.bin").exit_code == 0
-    for cow in ["Mo", "mo"] {
-      expect history.load(cow, read_file_bytes("herd/{cow}.history")).hours.size == 1
-    }
+    for cow in ["Mo", "mo"] { expect saved_history(cow).hours.size == 1 }
   })
 }
 
@@ -222,10 +223,7 @@ test "a command that can't start says why, and saves nothing" with scenarios {
 
   with_tool(() => {
     write_file("a.bin", standing(3))
-    result = run_command(command)
-    expect result.exit_code == 2 and result.stdout == ""
-    expect result.stderr.contains(message)
-    expect read_file_bytes("herd/a.history") is none
+    expect_refused(run_command(command), message)
   })
 }
 
@@ -296,19 +294,6 @@ test "a day that ends in the hour that it began in is no baseline day for itself
       }
     }
   })
-}
-
-// Gives cow a the same steps in each of the three hours from each of these times.
-fn write_history(starts: [Int], steps: Int) {
-  var saved = History.new("a")
-  for start in starts {
-    first = start / hour_ms
-    saved.add(
-      Map.of([first, first + 1, first + 2], hour => (hour, Tally { steps, recorded_ms: hour_ms }))
-    )
-  }
-
-  write_file("herd/a.history", saved.encode())
 }
 
 test "a baseline reaches back 10 days and needs 7, unless the options say otherwise"
@@ -658,9 +643,6 @@ test "over four days a cow is new, cleared, worth watching and then not assessed
   })
 }
 
-// Its clocks go from 01:00 to 02:00 on 2027-03-28, and from 02:00 back to 01:00 on 2027-10-31.
-const british = "GMT0BST,M3.5.0/1,M10.5.0"
-
 test "a time that occurs twice is taken as the earlier" {
   local = zone.parse_posix(british) else panic("it's a valid rule")
   expect "{moment_of("2027-10-31 01:30", local)}" == "2027-10-31T00:30:00.000Z"
@@ -694,9 +676,9 @@ test "a bad diary or time is refused, and nothing is saved" with scenarios {
         2026-12-01 pregnant 0230
         """,
     )
-    expect run_command("TZ={british} --history herd {options} a.bin")
-      == CommandResult { exit_code: 2, stderr: "collar: {message}\n" }
-    expect read_file_bytes("herd/a.history") is none
+    result = run_command("TZ={british} --history herd {options} a.bin")
+    expect_refused(result, message)
+    expect result.stderr == "collar: {message}\n"
   })
 }
 
@@ -735,24 +717,6 @@ test "a cow in the diary with no file is named, and her history is left alone" w
     expect read_file_bytes("herd/a.history") == saved
     expect read_file_bytes("herd/413.history") is none
   })
-}
-
-// Gives cow 0412 a baseline on 1 January, and two files: a/ has that and a run from 02:00 on the
-// 2nd, and b/ has a run from 11:00, which is the same heat.
-fn write_two_runs() {
-  baseline = download(january(1, 2), [210, 210, 210]) + download(january(1, 11), [210, 210, 210])
-  write_file("a/0412.bin", baseline + download(january(2, 2), [900, 900, 900]))
-  write_file("b/0412.bin", download(january(2, 11), [900, 900, 900]))
-}
-
-fn run_with_diary(text: Str, now: Str, rest: Str, zone_name: Str = "UTC") -> CommandResult {
-  write_file("diary.txt", text)
-  run_command("TZ={zone_name} --history herd --min-days 1 --diary diary.txt --now '{now}' {rest}")
-}
-
-// The report on 0412 alone, when she's flagged for these times.
-fn flagged_report(times: Str, advice: Str) -> Text {
-  "Likely in heat: 1 cow\n  0412  {times}, 900 steps an hour against her usual 210\n        {advice}\n"
 }
 
 test "a flagged cow is advised on by a heat that began in an earlier download" with scenarios {
@@ -976,12 +940,6 @@ test "a flagged cow's lines count together, with or without her zeros" with scen
   })
 }
 
-// Runs the command on 2027-01-02, with a short first download for each of these cows.
-fn run_on_new_cows(text: Str, cows: [Str]) -> CommandResult {
-  for cow in cows { write_file("{cow}.bin", standing(9)) }
-  run_with_diary(text, "2027-01-02 09:00", cows.map(cow => "{cow}.bin").join(" "))
-}
-
 test "a cow is due whatever zeros lead her number, and keeps her file's name" with scenarios {
   with_tool(() => {
     text =
@@ -1084,16 +1042,8 @@ test "in separate runs, two ways to write a number keep their own histories" wit
       }
     }
 
-    for cow in ["412", "0412"] {
-      expect history.load(cow, read_file_bytes("herd/{cow}.history")).hours.size == 1
-    }
+    for cow in ["412", "0412"] { expect saved_history(cow).hours.size == 1 }
   })
-}
-
-fn expect_refused(result: CommandResult, message: Str) {
-  expect result.exit_code == 2 and result.stdout == ""
-  expect result.stderr.contains(message)
-  expect read_file_bytes("herd/0412.history") is none
 }
 
 test "a remark or a second number in her in-calf line is refused" with scenarios {
@@ -1174,14 +1124,7 @@ test "two files for one number are refused, with or without a diary" with scenar
     write_file("diary.txt", "2026-12-01 in-calf 0412\n2026-12-20 empty 412\n")
     result = run_command("--history herd --min-days 1 {options} 412.bin a/0412.bin")
     expect_refused(result, "more than one file is for cow 0412")
-    expect read_file_bytes("herd/412.history") is none
   })
-}
-
-// Saves a baseline of 210 steps an hour for cow 0412, for this many hours from `start` on.
-fn save_baseline(start: Int, hours: Int) {
-  write_file("0412.bin", download(start, List.filled(hours, 210)))
-  expect run_command("--history herd 0412.bin").exit_code == 0
 }
 
 test "a dip every third hour doesn't hide a long heat" with scenarios {
@@ -1213,16 +1156,6 @@ test "a download's pause doesn't hide a heat, then or when she's due" with scena
     stdout = run_with_diary(text, "2027-01-23 06:00", "0412.bin").stdout
     expect stdout.ends_with("due in heat, 21 days after 2027-01-02\n")
   })
-}
-
-// Gives cow 0412 a heat from 03:00 to 08:00 on 2 January, whose middle hour wasn't recorded.
-fn write_heat_with_a_gap() {
-  // The hour from 06:00 has its baseline from 30 December.
-  baseline = download(january(1, 6) - 48 * hour_ms, [210])
-    + download(january(1, 3), [210, 210])
-    + download(january(1, 7), [210])
-  heat = download(january(2, 3), [840, 960]) + download(january(2, 6), [930, 870])
-  write_file("a/0412.bin", baseline + heat)
 }
 
 test "an hour that wasn't recorded doesn't split a run" with scenarios {
@@ -1297,7 +1230,7 @@ test "a reset clock, or a lost first byte, is damage at offset 0" with scenarios
         """,
     }
 
-    expect history.load("0555", read_file_bytes("herd/0555.history")).hours.is_empty()
+    expect saved_history("0555").hours.is_empty()
   })
 }
 
@@ -1308,7 +1241,7 @@ test "a history that already has hours from 1970 keeps them, and is still added 
     result = run_command("--history herd --min-days 1 a.bin")
     expect result.exit_code == 0 and result.stdout.contains("No sign of heat")
 
-    saved = history.load("a", read_file_bytes("herd/a.history"))
+    saved = saved_history("a")
     expect saved.hours.size == 9 and saved.hours.has(0)
   })
 }
