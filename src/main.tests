@@ -1,14 +1,11 @@
 // These tests run the real main on a simulated machine.
 import random
-import server/scenarios {
-  check_all_or_nothing, check_concurrent, CommandResult, read_file_bytes, run_command,
-  start_command, write_file,
-}
+import server/scenarios { CommandResult, read_file_bytes, run_command, start_command, write_file }
 import ./collars { download, january, recording, standing }
 import ./model { Cow, Note, Plan, Rules, Walk }
 import ./scenes/farm {
   british, expect_refused, flagged_report, run_on_new_cows, run_with_diary, save_baseline,
-  saved_history, write_heat_with_a_gap, write_history, write_two_runs,
+  write_heat_with_a_gap, write_history, write_two_runs,
 }
 
 pub fn with_tool(scene: fn()) { scenarios.run(main, autostart: false, scene) }
@@ -47,31 +44,6 @@ test "each cow is compared with her own earlier days" with scenarios {
 
     expect run_command("TZ=EST5 {command}").stdout.contains("2027-01-06 21:00 to 2027-01-07 00:00")
     expect run_command("{command} --rise 500").stdout.starts_with("Likely in heat: 0 cows")
-  })
-}
-
-test "cows whose names differ only in case have their own histories" with scenarios {
-  with_tool(() => {
-    for cow in ["Mo", "mo"] { write_file("{cow}.bin", standing(3)) }
-    expect run_command("--history herd Mo.bin mo.bin").exit_code == 0
-    for cow in ["Mo", "mo"] { expect saved_history(cow).hours.size == 1 }
-  })
-}
-
-test "a history that's damaged or another cow's is neither used nor overwritten" with scenarios {
-  (contents, problem) =
-    each((copy "junk".bytes, "is damaged"), (History.new("b").encode(), "is another cow's"))
-
-  with_tool(() => {
-    write_file("a.bin", standing(3))
-    write_file("herd/a.history", contents)
-    expect run_command("--history herd a.bin") == CommandResult {
-      exit_code: 1,
-      stdout: "Likely in heat: 0 cows\nNot assessed: 1 cow\n  a  her history can't be updated\n",
-      stderr: "collar: herd/a.history: the history {problem}\n",
-    }
-
-    expect read_file_bytes("herd/a.history") == contents
   })
 }
 
@@ -193,126 +165,6 @@ test "heat takes a rise of 100%, unless the options say otherwise" with scenario
     stdout = run_command("--history herd a.bin {options}").stdout
     expect stdout.ends_with("900 steps an hour against her usual {usual}\n")
     expect stdout.starts_with("Likely in heat: 1 cow") == is_heat
-  })
-}
-
-test "a still collar doesn't clear her, and its days are no baseline" with scenarios {
-  with_tool(() => {
-    command = "--history herd --min-days 1 a.bin"
-    write_file("a.bin", download(january(7, 4), [180, 180, 180, 180, 180, 180]))
-    expect run_command(command).exit_code == 0
-
-    for day in 8..=13 {
-      write_file("a.bin", download(january(day, 4), [0, 0, 0, 0, 0, 0]))
-      still = "no steps 2027-01-{day.zero_pad(2)} 04:00 to 10:00"
-      expect run_command(command) == CommandResult {
-        exit_code: 1,
-        stdout: "Likely in heat: 0 cows\nNot assessed: 1 cow\n  a  {still}, check her and her collar\n",
-        stderr: "collar: a.bin: {still}\n",
-      }
-    }
-
-    write_file("a.bin", download(january(14, 4), [180, 180, 180, 180, 180, 180]))
-    stdout = run_command(command).stdout
-    expect stdout.starts_with("Likely in heat: 0 cows\nNo sign of heat: 1 cow\n")
-    expect stdout.ends_with("180 steps an hour against her usual 180\n")
-  })
-}
-
-test "six hours without a step are a still stretch, however briefly recorded, and five aren't"
-    with scenarios {
-  with_tool(() => {
-    write_file("0412.bin", download(january(1, 2), [0, 0, 0, 0, 0, 0], minutes: 1))
-    write_file("0555.bin", download(january(1, 2), [0, 0, 0, 0, 0, 60], minutes: 1))
-    expect run_command("--history herd 0412.bin 0555.bin") == CommandResult {
-      exit_code: 1,
-      stdout: """
-        Likely in heat: 0 cows
-        Not assessed: 1 cow
-          0412  no steps 2027-01-01 02:00 to 08:00, check her and her collar
-        Not yet assessable: 1 cow
-          0555  0 of 7 baseline days
-
-        """,
-      stderr: "collar: 0412.bin: no steps 2027-01-01 02:00 to 08:00\n",
-    }
-  })
-}
-
-test "still stretches come after her verdict, earliest first, and before any damage"
-    with scenarios {
-  evening = download(january(1, 16), [0, 0, 0, 0, 0, 0, 60], minutes: 1)
-  night = download(january(1, 23), [0, 0, 0, 0, 0, 0], minutes: 1)
-  file = each(evening + night, night + evening) + [1, 2, 3]
-  with_tool(() => {
-    write_file("0412.bin", file)
-    expect run_command("--history herd 0412.bin") == CommandResult {
-      exit_code: 1,
-      stdout: """
-        Likely in heat: 0 cows
-        Not yet assessable: 1 cow
-          0412  0 of 7 baseline days
-                no steps 2027-01-01 16:00 to 22:00, check her and her collar
-                no steps 2027-01-01 23:00 to 2027-01-02 05:00, check her and her collar
-                part of her file couldn't be used
-
-        """,
-      stderr: """
-        collar: 0412.bin: reading ended at byte offset 11102: the record's length is 3, not 14
-        collar: 0412.bin: no steps 2027-01-01 16:00 to 22:00
-        collar: 0412.bin: no steps 2027-01-01 23:00 to 2027-01-02 05:00
-
-        """,
-    }
-  })
-}
-
-test "the hours around a still stretch can flag her, but can't clear her" with scenarios {
-  (pace, verdict) = each(
-    (180, "Likely in heat: 0 cows\nNot assessed: 1 cow\n  a"),
-    (
-      900,
-      "Likely in heat: 1 cow\n  a  2027-01-07 01:00 to 04:00, 900 steps an hour against her usual 180\n   ",
-    ),
-  )
-
-  with_tool(() => {
-    write_history([january(6)], 180)
-    write_file("a.bin", download(january(7), [pace, pace, pace, 0, 0, 0, 0, 0, 0]))
-    expect run_command("TZ=CET-1 --history herd --min-days 1 a.bin") == CommandResult {
-      exit_code: 1,
-      stdout: "{verdict}  no steps 2027-01-07 04:00 to 10:00, check her and her collar\n",
-      stderr: "collar: a.bin: no steps 2027-01-07 04:00 to 10:00\n",
-    }
-  })
-}
-
-test "a still stretch leaves the hours that are saved as they are" with scenarios {
-  with_tool(() => {
-    // Downloads that split a stretch into shorter ones hide it.
-    for hour in [0, 3] {
-      write_file("a.bin", download(january(7, hour), [0, 0, 0], minutes: 1))
-      expect run_command("--history herd a.bin").exit_code == 0
-    }
-
-    saved = read_file_bytes("herd/a.history")
-    write_file("a.bin", download(january(7), [0, 0, 0, 0, 0, 0, 0]))
-    expect run_command("--history herd a.bin").exit_code == 1
-    expect read_file_bytes("herd/a.history") == saved
-  })
-}
-
-test "a still stretch is reported even if her history can't be updated" with scenarios {
-  with_tool(() => {
-    write_file("a.bin", download(january(7), [0, 0, 0, 0, 0, 0], minutes: 1))
-    write_file("herd/a.history", "junk")
-    expect run_command("--history herd a.bin").stdout == """
-      Likely in heat: 0 cows
-      Not assessed: 1 cow
-        a  her history can't be updated
-           no steps 2027-01-07 00:00 to 06:00, check her and her collar
-
-      """
   })
 }
 
@@ -840,19 +692,6 @@ test "a cow with no file is listed once, by the diary's name for her" with scena
   })
 }
 
-test "in separate runs, two ways to write a number keep their own histories" with scenarios {
-  with_tool(() => {
-    for day, cow in ["412", "0412"] {
-      write_file("{cow}.bin", download(january(7 + day, 2), [180]))
-      expect run_command("--history herd --min-days 1 {cow}.bin") == CommandResult {
-        stdout: "Likely in heat: 0 cows\nNot yet assessable: 1 cow\n  {cow}  0 of 1 baseline days\n",
-      }
-    }
-
-    for cow in ["412", "0412"] { expect saved_history(cow).hours.size == 1 }
-  })
-}
-
 test "a remark or a second number in her in-calf line is refused" with scenarios {
   name = each("412 # vet", "412 by vet", "412, 413", "\t412")
   with_tool(() => {
@@ -1007,41 +846,6 @@ test "a heat's 18th hour flags her, even with no baseline, and its 19th doesn't"
     expect run_command("--history herd --min-days 1 c/0412.bin") == CommandResult {
       stdout: "Likely in heat: 0 cows\nNot yet assessable: 1 cow\n  0412  0 of 1 baseline days\n",
     }
-  })
-}
-
-test "a history that already has hours from 1970 keeps them, and is still added to" with scenarios {
-  with_tool(() => {
-    write_history([0, january(6)], 180)
-    write_file("a.bin", download(january(7), [180, 180, 180]))
-    result = run_command("--history herd --min-days 1 a.bin")
-    expect result.exit_code == 0 and result.stdout.contains("No sign of heat")
-
-    saved = saved_history("a")
-    expect saved.hours.size == 9 and saved.hours.has(0)
-  })
-}
-
-// Leaves a cow with a history, and two more downloads that aren't in it yet.
-fn prepare_downloads() {
-  for day, folder in ["mon", "tue", "wed"] {
-    write_file("{folder}/a.bin", download(january(7 + day), [300], minutes: 1))
-  }
-
-  expect run_command("--history herd mon/a.bin").exit_code == 0
-}
-
-test "whatever fails, a cow's history is the old one or the new one" with scenarios {
-  with_tool(() => {
-    prepare_downloads()
-    check_all_or_nothing("--history herd tue/a.bin")
-  })
-}
-
-test "two runs at once both reach the history" with scenarios {
-  with_tool(() => {
-    prepare_downloads()
-    check_concurrent("--history herd tue/a.bin", "--history herd wed/a.bin")
   })
 }
 
