@@ -51,12 +51,6 @@ pub fn run_with_diary(text: Str, now: Str, rest: Str, zone_name: Str = "UTC") ->
   run_command("TZ={zone_name} --history herd --min-days 1 --diary diary.txt --now '{now}' {rest}")
 }
 
-// Runs the command on 2027-01-02, with a short first download for each of these cows.
-pub fn run_on_new_cows(text: Str, cows: [Str]) -> CommandResult {
-  for cow in cows { write_file("{cow}.bin", standing(9)) }
-  run_with_diary(text, "2027-01-02 09:00", cows.map(cow => "{cow}.bin").join(" "))
-}
-
 // The report on 0412 alone, when she's flagged for these times.
 pub fn flagged_report(times: Str, advice: Str) -> Text {
   "Likely in heat: 1 cow\n  0412  {times}, 900 steps an hour against her usual 210\n        {advice}\n"
