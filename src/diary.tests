@@ -22,6 +22,11 @@ test "blank lines, comments and white space at either end are ignored" {
   expect parse("", today).is_empty()
 }
 
+test "a comment that holds a form feed or a line separator stays one comment" {
+  mark = each("\u{c}", "\u{2028}")
+  expect parse("# Services{mark}2026-12-12 served 0230\n", today).is_empty()
+}
+
 test "the first bad line is named, counting blank lines and comments" {
   (line, fault) = each(
     ("# vet\r2026-12-01 in-calf 412", Fault.bare_return),

@@ -157,6 +157,27 @@ test "a cow with no file can be due, and a flagged one can't" with scenarios {
   })
 }
 
+test "a cow whose file can't be read is due by her service, and isn't missing" with scenarios {
+  with_tool(() => {
+    write_file("0230.bin", standing(9))
+    write_file("diary.txt", "2026-12-12 served 412\n")
+    options = "--history herd --diary diary.txt --now '2027-01-02 09:00'"
+    expect run_command("{options} 0412.bin 0230.bin") == CommandResult {
+      exit_code: 1,
+      stdout: """
+        Likely in heat: 0 cows
+        Not assessed: 1 cow
+          0412  her file can't be read
+                due in heat, 21 days after 2026-12-12
+        Not yet assessable: 1 cow
+          0230  0 of 7 baseline days
+
+        """,
+      stderr: "collar: 0412.bin: no such file or folder\n",
+    }
+  })
+}
+
 test "a saved heat makes her due, but only with a readable file and a usable history"
     with scenarios {
   (file, detail, due) = each(

@@ -2,7 +2,7 @@
 // histories are kept in herd/. The collars' files are made by ../collars.tests.
 import server/scenarios { CommandResult, main_host, read_file_bytes, run_command, write_file }
 import ../activity { Tally, hour_ms }
-import ../collars { download, january, standing }
+import ../collars { download, january }
 import ../history { History }
 
 // Its clocks go from 01:00 to 02:00 on 2027-03-28, and from 02:00 back to 01:00 on 2027-10-31.

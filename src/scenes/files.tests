@@ -91,6 +91,39 @@ test "a reset clock, or a lost first byte, is damage at offset 0" with scenarios
   })
 }
 
+test "one bad record in a new cow's file is reported, and she keeps her verdict" with scenarios {
+  sound = standing(9)
+  (file, options, days, fault) = each(
+    (
+      sound[..40] + [0x00, 0x7e] + sound[42..],
+      "--min-days 3 --min-days 2",
+      2,
+      "skipped 1 record with a reading that isn't a finite number",
+    ),
+    (
+      sound[..56] + List.filled(14, u8(0)) + sound[56..],
+      "",
+      7,
+      "reading ended at byte offset 56: the record's time is impossible, so the one at 42 may have the wrong length",
+    ),
+  )
+
+  with_tool(() => {
+    write_file("0230.bin", file)
+    expect run_command("--history herd {options} 0230.bin") == CommandResult {
+      exit_code: 1,
+      stdout: """
+        Likely in heat: 0 cows
+        Not yet assessable: 1 cow
+          0230  0 of {days} baseline days
+                part of her file couldn't be used
+
+        """,
+      stderr: "collar: 0230.bin: {fault}\n",
+    }
+  })
+}
+
 test "each of a cow's troubles is reported, and the next cow is still assessed" with scenarios {
   with_tool(() => {
     write_file("a.bin", standing(3)[..40] + [0x00, 0x7e, 1, 2, 3])

@@ -1,6 +1,6 @@
 // Matching the diary's names to the files.
 import server/scenarios { CommandResult, read_file_bytes, run_command, write_file }
-import ../collars { january, standing }
+import ../collars { download, january, standing }
 import ../main { with_tool }
 import ./farm { flagged_report, run_with_diary, write_history, write_two_runs }
 
@@ -151,5 +151,34 @@ test "a cow with no file is listed once, by the diary's name for her" with scena
         """,
       stderr: "collar: no file was given for cow 0977\ncollar: no file was given for cow 88\n",
     }
+  })
+}
+
+test "a file is assessed though the diary would refuse her name" with scenarios {
+  calm = [2, 11].map(hour => download(january(1, hour), [210, 210, 210]))
+  busy = [2, 11].map(hour => download(january(2, hour), [900, 900, 900]))
+  flagged = """
+    Likely in heat: 1 cow
+      12 Daisy  2027-01-02 02:00 to 05:00, 900 steps an hour against her usual 210
+                2027-01-02 11:00 to 14:00, 900 steps an hour against her usual 210
+
+    """
+
+  with_tool(() => {
+    write_file("a/12 Daisy.bin", (calm + busy).join([]))
+    write_file("a/0230.bin", standing(9))
+
+    // The service is part of the comment, or 0230 would be due.
+    text = "\u{feff}# Services\u{c}2026-12-12 served 0230\n2026-09-01 calved 230\n"
+    advice = "            no advice: she isn't in the diary\n"
+    expect run_with_diary(text, "2027-01-02 14:00", "'a/12 Daisy.bin' a/0230.bin")
+      == CommandResult {
+        stdout: "{flagged}{advice}Not yet assessable: 1 cow\n  0230      0 of 1 baseline days\n",
+      }
+
+    // This hour has no baseline days, but the heat's own hours do.
+    write_file("b/12 Daisy.bin", download(january(2, 16), [210]))
+    expect run_command("--history herd --min-days 1 'b/12 Daisy.bin'")
+      == CommandResult { stdout: flagged }
   })
 }

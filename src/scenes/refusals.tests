@@ -13,6 +13,7 @@ test "a command that can't start says why, and saves nothing" with scenarios {
     ("--history herd a.bin b.bin a.bin", "more than one file is for cow a"),
     ("--history herd --min-days 0 a.bin", "--min-days"),
     ("--history herd --window 5 a.bin", "--min-days is more than --window"),
+    ("--history herd --window 6 a.bin", "--min-days is more than --window"),
     ("--history herd --wait 366 a.bin", "--wait"),
     ("--history herd --wait -1 a.bin", "--wait"),
     ("--history a.bin a.bin", "a.bin"),

@@ -114,12 +114,20 @@ test "a still stretch is reported even if her history can't be updated" with sce
   with_tool(() => {
     write_file("a.bin", download(january(7), [0, 0, 0, 0, 0, 0], minutes: 1))
     write_file("herd/a.history", "junk")
-    expect run_command("--history herd a.bin").stdout == """
-      Likely in heat: 0 cows
-      Not assessed: 1 cow
-        a  her history can't be updated
-           no steps 2027-01-07 00:00 to 06:00, check her and her collar
+    expect run_command("--history herd a.bin") == CommandResult {
+      exit_code: 1,
+      stdout: """
+        Likely in heat: 0 cows
+        Not assessed: 1 cow
+          a  her history can't be updated
+             no steps 2027-01-07 00:00 to 06:00, check her and her collar
 
-      """
+        """,
+      stderr: """
+        collar: a.bin: no steps 2027-01-07 00:00 to 06:00
+        collar: herd/a.history: the history is damaged
+
+        """,
+    }
   })
 }
