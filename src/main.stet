@@ -6,15 +6,14 @@ import cli
 import cores
 import io
 import system
-import time
-import zone { LocalTime, Zone }
+import zone { Zone }
 import ./activity { Download, Hour, Tally }
-import ./baseline { Days }
-import ./breeding { Breeding, Wait }
+import ./breeding { Breeding }
 import ./diary { Diary }
 import ./history { History }
-import ./names { key_of }
-import ./raised { Percent, Policy }
+import ./names { cow_of, key_of }
+import ./options { Options, count_diaries, moment_of, no_line_is_shared, repeated_cow }
+import ./raised { Policy }
 import ./report { Entry }
 import ./stillness { is_in_still_stretch }
 import ./verdict { Heat, assess, heat_of }
@@ -25,31 +24,6 @@ claim never uses io.update except [save_download]
 
 // Advice reaches the report in just one way.
 claim never uses Entry.add_advice except [Outcome.add_breeding_line]
-
-// Reads a day's collar files, and reports which cows look to be coming into heat.
-data Options {
-  files: Files,         // one for each cow, named after her, as in 0412.bin
-  history: cli.File,    // where the cows' earlier days are kept
-  window: Days = 10,    // how many days back a baseline reaches
-  min_days: Days = 7,   // how many of those days a cow needs before she's assessed
-  rise: Percent = 100,  // how far above her baseline an hour has to be
-  diary: cli.File?,     // the breeding diary, with lines such as "2026-12-18 served 0412"
-  wait: Wait = 50,      // how many days after calving a cow isn't to be served
-  now: Text?,           // a local time such as "2027-01-08 14:00", in place of the clock's
-} where min_days <= window, "--min-days is more than --window"
-
-type Files = List<cli.File> where it.size > 0
-
-Options is cli.Cli {
-  files as "FILE",
-  history as "--history FOLDER",
-  window as "--window DAYS",
-  min_days as "--min-days DAYS",
-  rise as "--rise PERCENT",
-  diary as "--diary FILE",
-  wait as "--wait DAYS",
-  now as "--now TIME"
-}
 
 // A cow's part of the report, the messages about her files for standard error, and her heat, if one
 // was looked for and found.
@@ -76,61 +50,6 @@ fn Outcome.add_breeding_line(edit self, breeding: Breeding) {
   }
 
   if breeding.due(@entry.cow, latest_heat) is some(due) { @entry.add_due(due) }
-}
-
-// A cow is known by her file's name, without its folder or its extension.
-fn cow_of(path: Str) -> Text {
-  (folder_or_name, last) = path.cut_last('/')
-  name = last else folder_or_name
-  (stem, _) = name.cut_last('.')
-  if stem.is_empty() { name } else { stem }
-}
-
-spec fn no_line_is_shared(files: [cli.File]) -> Bool {
-  every line: diary.Line {
-    every index, file in files {
-      if line.is_about(cow_of(file.text())) {
-        every earlier in files[..index] { not line.is_about(cow_of(earlier.text())) }
-      }
-    }
-  }
-}
-
-fn repeated_cow(files: [cli.File]) -> Text? {
-  claim if result is none { no_line_is_shared(files) }
-
-  var seen = Set<Text>()
-  for file in files {
-    cow = cow_of(file.text())
-    if seen.has(key_of(cow)) { return cow }
-    seen.add(key_of(cow))
-  }
-
-  none
-}
-
-// `cli.read` keeps only the last value of an option. It can refuse every repeat, but not just this
-// one, and for a list the help would say that it can be repeated.
-fn count_diaries(args: [system.Setting]) -> Size {
-  operands_from = args.find_where(arg => arg == "--") else args.size
-  args[..operands_from].count(arg => arg == "--diary" or arg.starts_with("--diary="))
-}
-
-table BadTime | message: Str {
-  malformed   | "--now has to be a date and a time, such as \"2027-01-08 14:00\""
-  skipped     | "--now is a time that the clocks skip"
-}
-
-// Of a time that the clocks show twice, this returns the earlier.
-fn moment_of(text: Str, local: Zone) -> Moment {
-  (date_text, some(clock_text)) = text.cut(' ') else fail BadTime.malformed
-  if clock_text.size != "HH:MM".size { fail BadTime.malformed }
-  date = time.Date.parse(date_text) else fail BadTime.malformed
-  clock = time.TimeOfDay.parse(clock_text) else fail BadTime.malformed
-  match local.to_moment(LocalTime { date, time: clock }) {
-    :unique(moment) | :ambiguous(moment, _) => moment
-    :skipped(..) => fail BadTime.skipped
-  }
 }
 
 // Adds a download's hours to the cow's saved history, and returns the whole of it.
@@ -339,7 +258,7 @@ fn main() -> u8 {
   folder = options.history.path()
   io.make_folders(folder) catch e { return report_error(2, e.unquoted()) }
 
-  policy = Policy { window: options.window, min_days: options.min_days, rise_percent: options.rise }
+  policy = options.policy()
   has_diary = options.diary is not none
   var outcomes =
     cores.map(options.files, file => assess_cow(file, folder, policy, local, has_diary))

@@ -1,5 +1,13 @@
 // Decides which names mean the same cow. Her ear tag may say 412 where her collar's file says 0412.
 
+// A cow is known by her file's name, without its folder or its extension.
+pub fn cow_of(path: Str) -> Text {
+  (folder_or_name, last) = path.cut_last('/')
+  name = last else folder_or_name
+  (stem, _) = name.cut_last('.')
+  if stem.is_empty() { name } else { stem }
+}
+
 // Returns what all of a cow's names have in common: a number without its leading zeros, or any
 // other name as it is. A number stays text, since it may be of any length.
 pub fn key_of(name: Str) -> Str {

@@ -1,3 +1,8 @@
+expect cow_of("in/2027.01.07/0412.bin") == "0412"
+expect cow_of("Daisy") == "Daisy"
+expect cow_of("12.1.bin") == "12.1"
+expect cow_of("in/.bin") == ".bin"
+
 test "a number is the same whatever zeros lead it" {
   number = each("412", "7", "0", "100", "372214123456789012345678")
   expect key_of("0".repeat(each(0, 1, 2, 100)) + number) == number
