@@ -7,7 +7,7 @@ import cores
 import io
 import system
 import zone { Zone }
-import ./activity { Download, Hour, Tally }
+import ./activity { Hour, Tally }
 import ./breeding { Breeding }
 import ./diary { Diary }
 import ./history { History }
@@ -75,22 +75,6 @@ fn save_download(folder: Path, cow: Str, hours: Map<Hour, Tally>) -> History {
   updated
 }
 
-// Describes the records that weren't used.
-fn unused_parts(download: Download) -> List<Text> {
-  var problems = List<Text>()
-  if download.damage is some(damage) { problems.push("{damage}") }
-  for (count, fault) in [
-    (download.not_finite_records, "a reading that isn't a finite number"),
-    (download.repeated_records, "a repeated or earlier time"),
-  ] {
-    if count > 0 {
-      problems.push("skipped {count.with_noun("record", "records")} with {fault}")
-    }
-  }
-
-  problems
-}
-
 // Trouble with one cow's files goes in her outcome, so that the rest of the herd is still assessed.
 // It isn't given the diary, which therefore can't change her verdict or what's saved.
 fn assess_cow(
@@ -156,32 +140,26 @@ fn assess_cow(
 
   cow = cow_of(file.text())
   download = activity.measure(io.read(file.path())) catch e {
-    return Outcome {
-      entry: Entry.of_failure(cow, "her file can't be read"),
-      problems: [e.unquoted()],
-    }
+    return Outcome { entry: Entry.of_failure(cow, :unreadable_file), problems: [e.unquoted()] }
   }
 
   still = stillness.stretches_in(download.hours)
   hours = stillness.without(download.hours, still)
-  unused = unused_parts(download)
-  var faults = unused + still.map(stretch => report.no_steps_text(stretch, local))
-  if download.hours.is_empty() { faults.push("the file has no recorded time") }
-  var problems = faults.map(fault => "{file.text()}: {fault}")
+  var problems = report.file_problems(file.text(), download, still, local)
   updated = save_download(folder, cow, hours) catch e {
     problems.push(match e {
       history.BadHistory(bad) => "{folder.display()}/{cow}.history: {bad.message}"
       io.Error(error) => error.unquoted()
     })
 
-    var entry = Entry.of_failure(cow, "her history can't be updated")
+    var entry = Entry.of_failure(cow, :unusable_history)
     entry.add_still_stretches(still, local)
     return Outcome { entry, problems }
   }
 
   verdict = assess(updated, hours.keys(), policy)
   var entry = Entry.of_verdict(updated, verdict, still, policy, local)
-  if not unused.is_empty() { entry.add_note("part of her file couldn't be used") }
+  entry.add_unused_parts(download)
   Outcome {
     entry,
     problems,
@@ -199,8 +177,8 @@ fn missing_cows(known: Diary, files: [cli.File]) -> List<Outcome> {
 
   given = Set.of(files.map(file => Text(key_of(cow_of(file.text())))))
   known.cows().filter(cow => not given.has(key_of(cow))).map(cow => Outcome {
-    entry: Entry.of_failure(cow, "no file was given"),
-    problems: ["no file was given for cow {cow}"],
+    entry: Entry.of_failure(cow, :no_file),
+    problems: [report.no_file_problem(cow)],
   })
 }
 

@@ -1,8 +1,9 @@
-// The herd's report, with the cows that need the inseminator first.
+// Words the herd's report, with the cows that need the inseminator first, and the messages about
+// their files.
 import printf
 import time
 import zone { Zone }
-import ./activity { Hour, start_of }
+import ./activity { Download, Hour, start_of }
 import ./breeding { Advice, Due }
 import ./diary { Day }
 import ./history { History }
@@ -19,6 +20,14 @@ table Section  | title: Str {
   not_yet      | "Not yet assessable"
   due          | "Due in heat"
   no_sign      | "No sign of heat"
+}
+
+// Why a cow isn't assessed.
+pub table Failure     | reason: Str {
+  no_file             | "no file was given"
+  unreadable_file     | "her file can't be read"
+  unusable_history    | "her history can't be updated"
+  too_little_recorded | "too few hours were recorded"
 }
 
 // What the report says of one cow.
@@ -77,7 +86,7 @@ pub fn Entry.of_verdict(
       section: :not_assessed,
       details: [],
     }
-    :too_little_recorded => Entry.of_failure(cow, "too few hours were recorded")
+    :too_little_recorded => Entry.of_failure(cow, :too_little_recorded)
     :no_sign(hours) => {
       last = hours.max() else panic("she's only cleared on some hours")
       until = local.format(date_and_time, start_of(last + 1))
@@ -90,11 +99,11 @@ pub fn Entry.of_verdict(
   entry
 }
 
-pub fn Entry.of_failure(cow: Str, reason: Str) -> Entry {
-  Entry { cow, section: :not_assessed, details: [reason] }
+pub fn Entry.of_failure(cow: Str, failure: Failure) -> Entry {
+  Entry { cow, section: :not_assessed, details: [failure.reason] }
 }
 
-pub fn Entry.add_note(edit self, note: Str) { @details.push(note) }
+fn Entry.add_note(edit self, note: Str) { @details.push(note) }
 
 pub fn Entry.add_still_stretches(edit self, still: [StillStretch], local: Zone) {
   for stretch in still {
@@ -102,8 +111,8 @@ pub fn Entry.add_still_stretches(edit self, still: [StillStretch], local: Zone) 
   }
 }
 
-pub fn no_steps_text(stretch: StillStretch, local: Zone) -> Text {
-  "no steps {times_of(stretch.first, stretch.last, local)}"
+pub fn Entry.add_unused_parts(edit self, download: Download) {
+  if not unused_parts(download).is_empty() { @add_note("part of her file couldn't be used") }
 }
 
 pub fn Entry.add_advice(edit self, advice: Advice, local: Zone) {
@@ -121,6 +130,40 @@ pub fn Entry.add_advice(edit self, advice: Advice, local: Zone) {
 pub fn Entry.add_due(edit self, due: Due) {
   @add_note("due in heat, {due.days} days after {date_of(due.since)}")
   if @section is :no_sign { @section = :due }
+}
+
+// What standard error says of a cow's file, if it isn't sound.
+pub fn file_problems(
+  path: Str,
+  download: Download,
+  still: [StillStretch],
+  local: Zone,
+) -> List<Text> {
+  var faults = unused_parts(download) + still.map(stretch => no_steps_text(stretch, local))
+  if download.hours.is_empty() { faults.push("the file has no recorded time") }
+  faults.map(fault => "{path}: {fault}")
+}
+
+pub fn no_file_problem(cow: Str) -> Text { "no file was given for cow {cow}" }
+
+// Describes the records that weren't used.
+fn unused_parts(download: Download) -> List<Text> {
+  var problems = List<Text>()
+  if download.damage is some(damage) { problems.push("{damage}") }
+  for (count, fault) in [
+    (download.not_finite_records, "a reading that isn't a finite number"),
+    (download.repeated_records, "a repeated or earlier time"),
+  ] {
+    if count > 0 {
+      problems.push("skipped {count.with_noun("record", "records")} with {fault}")
+    }
+  }
+
+  problems
+}
+
+fn no_steps_text(stretch: StillStretch, local: Zone) -> Text {
+  "no steps {times_of(stretch.first, stretch.last, local)}"
 }
 
 fn date_of(day: Day) -> time.Date { time.Date.from_day_number(day) }
