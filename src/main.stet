@@ -9,10 +9,10 @@ import system
 import zone { Zone }
 import ./activity { Hour, Tally }
 import ./breeding { Breeding }
-import ./diary { Diary }
+import ./diary { Day, Diary, day_of }
 import ./history { History }
 import ./names { cow_of, key_of }
-import ./options { Options, count_diaries, moment_of, no_line_is_shared, repeated_cow }
+import ./options { Files, Options, count_diaries, moment_of, no_line_is_shared, repeated_cow }
 import ./raised { Policy }
 import ./report { Entry }
 import ./stillness { is_in_still_stretch }
@@ -24,6 +24,12 @@ claim never uses io.update except [save_download]
 
 // Advice reaches the report in just one way.
 claim never uses Entry.add_advice except [Outcome.add_breeding_line]
+
+// What the command has been asked to do, once all of that has been found sound.
+data Job { files: Files, folder: Path, policy: Policy, local: Zone, breeding: Breeding? }
+
+// Why the command couldn't start.
+data Refusal { message: Text }
 
 // A cow's part of the report, the messages about her files for standard error, and her heat, if one
 // was looked for and found.
@@ -182,8 +188,70 @@ fn missing_cows(known: Diary, files: [cli.File]) -> List<Outcome> {
   })
 }
 
+fn assess_herd(job: Job) -> List<Outcome> {
+  finds_heat = job.breeding is not none
+  var outcomes =
+    cores.map(job.files, file => assess_cow(file, job.folder, job.policy, job.local, finds_heat))
+  if job.breeding is some(breeding) {
+    outcomes.append(missing_cows(breeding.diary, job.files))
+    for edit outcome in outcomes { outcome.add_breeding_line(breeding) }
+  }
+
+  outcomes
+}
+
+fn read_diary(file: cli.File, today: Day) -> Diary {
+  lines = diary.parse(io.read(file.path()), today) catch e {
+    fail Refusal {
+      message: match e {
+        diary.BadLine(bad) => "{file.text()}: line {bad.number}: {bad.fault.message}"
+        io.Error(error) => error.unquoted()
+      },
+    }
+  }
+
+  Diary.of(lines)
+}
+
+// Checks the options, reads the clock and the diary, and only then makes the history folder.
+fn prepare(options: Options) -> Job {
+  if count_diaries(Env.args()) > 1 { fail Refusal { message: "--diary can only be given once" } }
+  if repeated_cow(options.files) is some(cow) {
+    fail Refusal { message: "more than one file is for cow {cow}" }
+  }
+
+  local = zone.local(system.time_zone()) catch e { fail Refusal { message: "{e}" } }
+  now = (if options.now is some(text) { moment_of(text, local) } else { Clock.now() }) catch e {
+    fail Refusal { message: e.message }
+  }
+
+  breeding: Breeding? = if options.diary is some(file) {
+    Breeding { diary: read_diary(file, day_of(now, local)), wait: options.wait, now, local }
+  } else {
+    none
+  }
+
+  folder = options.history.path()
+  io.make_folders(folder) catch e { fail Refusal { message: e.unquoted() } }
+  Job { files: options.files, folder, policy: options.policy(), local, breeding }
+}
+
 fn report_error(exit_code: u8, message: Str) -> u8 {
   io.report(exit_code, "collar: {system.unquoted_line(message)}")
+}
+
+// Prints the messages and then the report, and returns the exit code.
+fn print_outcomes(outcomes: [Outcome]) -> u8 {
+  var exit_code: u8 = 0
+  for outcome in outcomes {
+    for problem in outcome.problems { exit_code = report_error(1, problem) }
+  }
+
+  io.write_stdout(report.render(outcomes.map(outcome => outcome.entry))) catch e {
+    return report_error(3, "the report is incomplete: {e}")
+  }
+
+  exit_code
 }
 
 fn main() -> u8 {
@@ -211,48 +279,6 @@ fn main() -> u8 {
   claim before assess_cow(_, _, _, _, _) { io.make_folders called }
 
   options = cli.read<Options>("collar") catch e { return cli.report(e) }
-  if count_diaries(Env.args()) > 1 { return report_error(2, "--diary can only be given once") }
-  if repeated_cow(options.files) is some(cow) {
-    return report_error(2, "more than one file is for cow {cow}")
-  }
-
-  local = zone.local(system.time_zone()) catch e { return report_error(2, "{e}") }
-  now = (if options.now is some(text) { moment_of(text, local) } else { Clock.now() }) catch e {
-    return report_error(2, e.message)
-  }
-
-  var given_breeding: Breeding? = none
-  if options.diary is some(file) {
-    lines = diary.parse(io.read(file.path()), diary.day_of(now, local)) catch e {
-      return report_error(2, match e {
-        diary.BadLine(bad) => "{file.text()}: line {bad.number}: {bad.fault.message}"
-        io.Error(error) => error.unquoted()
-      })
-    }
-
-    given_breeding = Breeding { diary: Diary.of(lines), wait: options.wait, now, local }
-  }
-
-  folder = options.history.path()
-  io.make_folders(folder) catch e { return report_error(2, e.unquoted()) }
-
-  policy = options.policy()
-  has_diary = options.diary is not none
-  var outcomes =
-    cores.map(options.files, file => assess_cow(file, folder, policy, local, has_diary))
-  if given_breeding is some(breeding) {
-    outcomes.append(missing_cows(breeding.diary, options.files))
-    for edit outcome in outcomes { outcome.add_breeding_line(breeding) }
-  }
-
-  var exit_code: u8 = 0
-  for outcome in outcomes {
-    for problem in outcome.problems { exit_code = report_error(1, problem) }
-  }
-
-  io.write_stdout(report.render(outcomes.map(outcome => outcome.entry))) catch e {
-    return report_error(3, "the report is incomplete: {e}")
-  }
-
-  exit_code
+  job = prepare(options) catch e { return report_error(2, e.message) }
+  print_outcomes(assess_herd(job))
 }
