@@ -16,7 +16,7 @@ import ./options { Files, Options, count_diaries, moment_of, no_line_is_shared, 
 import ./raised { Policy }
 import ./report { Entry }
 import ./stillness { is_in_still_stretch }
-import ./verdict { Heat, assess, heat_of }
+import ./verdict { Heat, Verdict, assess, heat_of }
 
 // A history is only ever replaced whole, by save_download.
 claim never uses files except [io.read, io.make_folders, io.update, zone.local, system.time_zone]
@@ -31,29 +31,37 @@ data Job { files: Files, folder: Path, policy: Policy, local: Zone, breeding: Br
 // Why the command couldn't start.
 data Refusal { message: Text }
 
-// A cow's part of the report, the messages about her files for standard error, and her heat, if one
-// was looked for and found.
-data Outcome { entry: Entry, problems: List<Text>, heat: Heat? = none }
+// A cow's part of the report, and the messages about her files for standard error.
+data Outcome { entry: Entry, problems: List<Text> }
 
-// Ends her entry with the line that the diary calls for, if any.
-fn Outcome.add_breeding_line(edit self, breeding: Breeding) {
+// A verdict, and the history that it was reached on.
+data Judgment { history: History, verdict: Verdict }
+
+// She's only judged if she has a readable file and a usable history.
+data Assessment { outcome: Outcome, judgment: Judgment? = none }
+
+// Ends a judged cow's entry with the line that the diary calls for, if any. `heat` is none if her
+// history has no heat.
+fn Outcome.add_breeding_line(edit self, breeding: Breeding, heat: Heat?) {
   claim @entry.only_adds_to(old @entry) and @problems == old @problems
 
   // Advice is only for a flagged cow, and is about her own heat. Only the others can be due.
   claim before Entry.add_advice(_, advice, _) {
-    old @heat is some(:flagged(began)) and advice == breeding.advice(old @entry.cow, began)
+    heat is some(:flagged(began)) and advice == breeding.advice(old @entry.cow, began)
   }
 
-  claim if old @heat is some(:flagged(_)) { Entry.add_advice called and Entry.add_due never called }
+  claim if heat is some(:flagged(_)) { Entry.add_advice called and Entry.add_due never called }
 
-  latest_heat: Hour? = match @heat {
-    some(:flagged(began)) => {
-      @entry.add_advice(breeding.advice(@entry.cow, began), breeding.local)
-      return
-    }
-    some(:latest(began)) => began
-    none => none
+  match heat {
+    some(:flagged(began)) => @entry.add_advice(breeding.advice(@entry.cow, began), breeding.local)
+    some(:latest(began)) => @add_due_line(breeding, latest_heat: began)
+    none => @add_due_line(breeding)
   }
+}
+
+// Ends her entry with a line if she's due. Without a heat, only her services count.
+fn Outcome.add_due_line(edit self, breeding: Breeding, latest_heat: Hour? = none) {
+  claim @entry.only_adds_to(old @entry) and @problems == old @problems
 
   if breeding.due(@entry.cow, latest_heat) is some(due) { @entry.add_due(due) }
 }
@@ -83,24 +91,23 @@ fn save_download(folder: Path, cow: Str, hours: Map<Hour, Tally>) -> History {
 
 // Trouble with one cow's files goes in her outcome, so that the rest of the herd is still assessed.
 // It isn't given the diary, which therefore can't change her verdict or what's saved.
-fn assess_cow(
-  file: cli.File,
-  folder: Path,
-  policy: Policy,
-  local: Zone,
-  finds_heat: Bool,
-) -> Outcome {
-  // What's measured is her file, and all of that goes into her history but for its still stretches.
+fn assess_cow(file: cli.File, folder: Path, policy: Policy, local: Zone) -> Assessment {
+  // What's measured is her file.
   claim before activity.measure(contents) {
     last io.read(path, _) returned bytes and path == file.path() and contents == bytes
   }
 
+  // All of that goes into her history but for its still stretches, which never do.
   claim before save_download(into, name, added) {
     into == folder
       and name == cow_of(file.text())
       and last activity.measure(_) returned measured
       and every hour: Hour {
-        is_in_still_stretch(measured.hours, hour) or added.get(hour) == measured.hours.get(hour)
+        if is_in_still_stretch(measured.hours, hour) {
+          not added.has(hour)
+        } else {
+          added.get(hour) == measured.hours.get(hour)
+        }
       }
   }
 
@@ -112,20 +119,14 @@ fn assess_cow(
       and judged_hours == added.keys()
   }
 
-  // A still stretch is never saved, and a cow that has one is never cleared.
-  claim before save_download(_, _, added) {
-    last activity.measure(_) returned measured and every hour: Hour {
-      not (added.has(hour) and is_in_still_stretch(measured.hours, hour))
-    }
-  }
-
-  claim if result.entry.is_cleared() {
+  // A cow that has a still stretch is never cleared.
+  claim if result.outcome.entry.is_cleared() {
     last activity.measure(_) returned measured
       and every hour: Hour { not is_in_still_stretch(measured.hours, hour) }
   }
 
   // A file only passes as sound if it recorded some time, and all of it was used and saved.
-  claim if result.problems.is_empty() {
+  claim if result.outcome.problems.is_empty() {
     save_download returned _
       and last activity.measure(_) returned measured
       and not measured.hours.is_empty()
@@ -134,19 +135,10 @@ fn assess_cow(
       and every hour: Hour { not is_in_still_stretch(measured.hours, hour) }
   }
 
-  // Her heat is found in that history, and is only a flagged one if she's flagged.
-  claim before heat_of(searched, given, rules) {
-    rules == policy
-      and last assess(judged, _, _) returned verdict
-      and identical(searched, judged)
-      and given == verdict
-  }
-
-  claim (result.heat is some(:flagged(_))) == (finds_heat and result.entry.is_flagged())
-
   cow = cow_of(file.text())
   download = activity.measure(io.read(file.path())) catch e {
-    return Outcome { entry: Entry.of_failure(cow, :unreadable_file), problems: [e.unquoted()] }
+    entry = Entry.of_failure(cow, :unreadable_file)
+    return Assessment { outcome: Outcome { entry, problems: [e.unquoted()] } }
   }
 
   still = stillness.stretches_in(download.hours)
@@ -160,17 +152,42 @@ fn assess_cow(
 
     var entry = Entry.of_failure(cow, :unusable_history)
     entry.add_still_stretches(still, local)
-    return Outcome { entry, problems }
+    return Assessment { outcome: Outcome { entry, problems } }
   }
 
   verdict = assess(updated, hours.keys(), policy)
   var entry = Entry.of_verdict(updated, verdict, still, policy, local)
   entry.add_unused_parts(download)
-  Outcome {
-    entry,
-    problems,
-    heat: if finds_heat { heat_of(updated, verdict, policy) } else { none },
+  Assessment {
+    outcome: Outcome { entry, problems },
+    judgment: Judgment { history: updated, verdict },
   }
+}
+
+// Assesses a cow, and then adds what the diary says of her. Her heat is only looked for if there's
+// a diary, since that can take a search of her whole history.
+fn outcome_of(file: cli.File, job: Job) -> Outcome {
+  // Her heat is found in the history that she was judged on.
+  claim before heat_of(searched, given, rules) {
+    rules == job.policy
+      and last assess(judged, _, _) returned verdict
+      and identical(searched, judged)
+      and given == verdict
+  }
+
+  // With a diary she gets advice exactly if she's flagged, and without one she never does.
+  claim (Entry.add_advice called) == (job.breeding is not none and result.entry.is_flagged())
+
+  assessment = assess_cow(file, job.folder, job.policy, job.local)
+  var outcome = assessment.outcome
+  breeding = job.breeding else return outcome
+  if assessment.judgment is some(Judgment { history, verdict }) {
+    outcome.add_breeding_line(breeding, heat_of(history, verdict, job.policy))
+  } else {
+    outcome.add_due_line(breeding)
+  }
+
+  outcome
 }
 
 // The outcomes for the diary's cows that have no file in this run.
@@ -189,15 +206,11 @@ fn missing_cows(known: Diary, files: [cli.File]) -> List<Outcome> {
 }
 
 fn assess_herd(job: Job) -> List<Outcome> {
-  finds_heat = job.breeding is not none
-  var outcomes =
-    cores.map(job.files, file => assess_cow(file, job.folder, job.policy, job.local, finds_heat))
-  if job.breeding is some(breeding) {
-    outcomes.append(missing_cows(breeding.diary, job.files))
-    for edit outcome in outcomes { outcome.add_breeding_line(breeding) }
-  }
-
-  outcomes
+  outcomes = cores.map(job.files, file => outcome_of(file, job))
+  breeding = job.breeding else return outcomes
+  var missing = missing_cows(breeding.diary, job.files)
+  for edit outcome in missing { outcome.add_due_line(breeding) }
+  outcomes + missing
 }
 
 fn read_diary(file: cli.File, today: Day) -> Diary {
@@ -256,7 +269,7 @@ fn print_outcomes(outcomes: [Outcome]) -> u8 {
 
 fn main() -> u8 {
   // Every cow is judged by the options that were given.
-  claim before assess_cow(_, _, rules, _, _) {
+  claim before assess_cow(_, _, rules, _) {
     any cli.read<Options>(_, _, _, _, _) returned given {
       rules.window == given.window
         and rules.min_days == given.min_days
@@ -276,7 +289,7 @@ fn main() -> u8 {
     every cli.read<Options>(_, _, _, _, _) returned given { no_line_is_shared(given.files) }
   }
 
-  claim before assess_cow(_, _, _, _, _) { io.make_folders called }
+  claim before assess_cow(_, _, _, _) { io.make_folders called }
 
   options = cli.read<Options>("collar") catch e { return cli.report(e) }
   job = prepare(options) catch e { return report_error(2, e.message) }
