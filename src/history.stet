@@ -80,16 +80,14 @@ pub fn History.add(edit self, download: Map<Hour, Tally>) {
   }
 }
 
-// States for the prover that reading a download again changes nothing.
-pub fn adding_again_changes_nothing(
-  edit history: History,
+// Reading a download again changes nothing, since each `add` is a merge.
+pub proof fn adding_again_changes_nothing(
+  before: History,
+  once: History,
+  twice: History,
   download: Map<Hour, Tally>,
-  hour: Hour,
-) -> Bool {
-  claim result
+) {
+  require is_merge(once, before, download), is_merge(twice, once, download)
 
-  history.add(download)
-  once = history.hours.get(hour)
-  history.add(download)
-  history.hours.get(hour) == once
+  claim every hour: Hour { twice.hours.get(hour) == once.hours.get(hour) }
 }

@@ -38,19 +38,12 @@ pub fn StepDetector.is_step(edit self, motion: F64) -> Bool {
   is_step
 }
 
-// States the harm that hysteresis prevents, for the prover. In any stretch of any signal, two steps
-// take a swing across both thresholds.
-pub fn noise_counts_at_most_once(edit detector: StepDetector, noise: [F64]) -> Bool {
-  claim result
+// The harm that hysteresis prevents. In any signal, two steps take a swing across both thresholds.
+// Unlike the lemmas about noise in counting.stet, this holds if they're in different hours too.
+pub proof fn noise_counts_at_most_once(signal: [F64], first: Size, second: Size) {
+  require first < second < signal.size
+  require ends_in_step(signal[..first + 1]), ends_in_step(signal[..second + 1])
 
-  var steps = 0, was_low = false, was_high = false
-  for motion in noise {
-    invariant was_low or steps == 0 or (steps == 1 and not detector.is_armed)
-
-    if detector.is_step(motion) { steps += 1 }
-    if motion < low { was_low = true }
-    if motion > high { was_high = true }
-  }
-
-  steps <= 1 or (was_low and was_high)
+  claim signal[first] > high and signal[second] > high
+  claim any between in first + 1..second { signal[between] < low }
 }
