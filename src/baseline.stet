@@ -4,7 +4,7 @@ import ./activity { Hour, hour_ms }
 import ./history { History }
 
 // A few minutes say too little about an hour. Of an hour that's split between two downloads, the
-// longer part still has this much.
+// longer part has this much unless the download paused the collar for over 20 minutes of it.
 pub const least_recorded_minutes = 20
 
 pub type Days = Int where 1 <= it <= 365

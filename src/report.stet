@@ -183,7 +183,6 @@ fn pace_in(hours: [Hour], history: History, policy: Policy) -> Text {
   // A panic here would lose the whole herd's report.
   proved require not hours.is_empty()
   proved require every hour in hours { raised.can_be_assessed(history, hour, policy) }
-  require not hours.is_empty()
 
   var rates = 0, usuals = 0
   for hour in hours {
