@@ -1,9 +1,9 @@
 // Turns one cow's file into her steps in each hour.
-import ./counting {
+import ./gravity { GravityFilter }
+import ./measure_spec {
   adds_a_repeat, gravity_after, has_reached, not_finite_count, recorded_in, signal, steps_in,
   usable,
 }
-import ./gravity { GravityFilter }
 import ./records { Damage, Milliseconds, Record }
 import ./repeats { UsedTimes }
 import ./steps { StepDetector }
@@ -31,22 +31,22 @@ pub data Download {
   damage: Damage?,
 }
 
-// An unbroken stretch of recording.
-type Stretch { last_time: Milliseconds, filter: GravityFilter, detector: StepDetector }
+// An unbroken recording, as far as it has been read.
+type Recording { last_time: Milliseconds, filter: GravityFilter, detector: StepDetector }
 
-fn Stretch.new(first: Record) -> Stretch {
-  Stretch {
+fn Recording.new(first: Record) -> Recording {
+  Recording {
     last_time: first.time,
     filter: GravityFilter.new(first.acceleration),
     detector: StepDetector.new(),
   }
 }
 
-fn Stretch.is_continued_by(self, record: Record) -> Bool {
+fn Recording.is_continued_by(self, record: Record) -> Bool {
   0 <= record.time - @last_time <= longest_interval_ms
 }
 
-fn Stretch.advance(edit self, record: Record, edit tally: Tally) {
+fn Recording.advance(edit self, record: Record, edit tally: Tally) {
   require @is_continued_by(record)
 
   elapsed_ms = record.time - @last_time
@@ -55,8 +55,8 @@ fn Stretch.advance(edit self, record: Record, edit tally: Tally) {
   if @detector.is_step(@filter.motion(record.acceleration, elapsed_ms)) { tally.steps += 1 }
 }
 
-// Whether the stretch is in the state that these records should leave it in.
-spec fn Stretch.follows(self, seen: [Record]) -> Bool {
+// Whether the recording is in the state that these records should leave it in.
+spec fn Recording.follows(self, seen: [Record]) -> Bool {
   seen.last() is some(last)
     and @last_time == last.time
     and identical(@filter.gravity, gravity_after(seen))
@@ -94,7 +94,7 @@ pub fn measure(file: [u8]) -> Download {
   (count, damage) = records.survey(file)
   var hours = Map<Hour, Tally>(), not_finite_records = 0, repeated_records = 0
   var used = UsedTimes.new()
-  var current: Stretch? = none
+  var current: Recording? = none
   for index in 0..count {
     invariant not_finite_records == not_finite_count(file, index)
     invariant not_finite_records + repeated_records == index - usable(file, index).size
@@ -103,7 +103,7 @@ pub fn measure(file: [u8]) -> Download {
     }
 
     invariant match current {
-      some(stretch) => stretch.follows(usable(file, index))
+      some(recording) => recording.follows(usable(file, index))
       none => usable(file, index).size == 0
     }
 
@@ -124,10 +124,10 @@ pub fn measure(file: [u8]) -> Download {
     }
 
     used.add(record.time)
-    if edit current is some(stretch) and stretch.is_continued_by(record) {
-      stretch.advance(record, edit hours.get_or_insert(record.time / hour_ms, Tally {}))
+    if edit current is some(recording) and recording.is_continued_by(record) {
+      recording.advance(record, edit hours.get_or_insert(record.time / hour_ms, Tally {}))
     } else {
-      current = Stretch.new(record)
+      current = Recording.new(record)
     }
   }
 
@@ -144,5 +144,5 @@ pub proof fn a_repeat_changes_nothing(longer: [u8], file: [u8], at: Size, hour: 
     repeated.hours.get(hour) == plain.hours.get(hour)
   }
 
-  counting.a_repeat_is_not_used(longer, file, at, records.readable_count(file))
+  measure_spec.a_repeat_is_not_used(longer, file, at, records.readable_count(file))
 }

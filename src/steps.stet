@@ -39,7 +39,7 @@ pub fn StepDetector.is_step(edit self, motion: F64) -> Bool {
 }
 
 // The harm that hysteresis prevents. In any signal, two steps take a swing across both thresholds.
-// Unlike the lemmas about noise in counting.stet, this holds if they're in different hours too.
+// Unlike the lemmas about noise in measure_spec.stet, this holds if they're in different hours too.
 pub proof fn noise_counts_at_most_once(signal: [F64], first: Size, second: Size) {
   require first < second < signal.size
   require ends_in_step(signal[..first + 1]), ends_in_step(signal[..second + 1])

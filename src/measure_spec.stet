@@ -1,5 +1,6 @@
-// What a file's counts should be, as slow definitions for the claims on `activity.measure`. Each is
-// about the last of the records that it's given, which are all the usable ones up to that point.
+// The specification of `activity.measure`: what a file's counts should be, as slow definitions that
+// never run. Each is about the last of the records that it's given, which are all the usable ones
+// up to that point.
 import ./gravity { low_pass, upward_motion }
 import ./records { Record, decoded }
 import ./steps { ends_in_step, has_fallen }
