@@ -167,16 +167,17 @@ fn assess_cow(file: cli.File, folder: Path, policy: Policy, local: Zone) -> Asse
 // Assesses a cow, and then adds what the diary says of her. Her heat is only looked for if there's
 // a diary, since that can take a search of her whole history.
 fn outcome_of(file: cli.File, job: Job) -> Outcome {
-  // Her heat is found in the history that she was judged on.
+  // Her heat is found in the history that she was judged on, and by the same rules.
   claim before heat_of(searched, given, rules) {
-    rules == job.policy
-      and last assess(judged, _, _) returned verdict
+    last assess(judged, _, judged_by) returned verdict
       and identical(searched, judged)
       and given == verdict
+      and rules == judged_by
   }
 
   // With a diary she gets advice exactly if she's flagged, and without one she never does.
   claim (Entry.add_advice called) == (job.breeding is not none and result.entry.is_flagged())
+  claim if result.entry.is_flagged() { Entry.add_due never called }
 
   assessment = assess_cow(file, job.folder, job.policy, job.local)
   var outcome = assessment.outcome
