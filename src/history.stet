@@ -1,4 +1,4 @@
-// One cow's tallies from all of her downloads, which are kept between runs.
+// One cow's tallies from all of her downloads, which are kept from one command to the next.
 import bytes { Bytes }
 import crc
 import ./activity { Hour, Tally }

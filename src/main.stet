@@ -191,7 +191,7 @@ fn outcome_of(file: cli.File, job: Job) -> Outcome {
   outcome
 }
 
-// The outcomes for the diary's cows that have no file in this run.
+// The outcomes for the diary's cows that were given no file.
 fn missing_cows(known: Diary, files: [cli.File]) -> List<Outcome> {
   // She's missing exactly when no file is hers, however its name writes her number.
   claim every cow in known.cows() {
