@@ -57,6 +57,7 @@ pub fn start_of_heat(history: History, run: Run, policy: Policy) -> Hour {
 
   claim is_start_of_heat(history, result, run.last, policy)
 
+  // There's no long pause within the run itself.
   proof what_follows_a_run(history, run, run.last, policy)
   var began = run.first
   while run_shortly_before(history, began, policy) is some(earlier) {

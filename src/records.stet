@@ -33,8 +33,8 @@ pub Damage is Shown {
   }
 }
 
-// The format as README.md and NOTES.md give it. The numbers are written out, so that a slip in one
-// of the constants above fails a proof.
+// The format as README.md gives it. The numbers are written out, so that a slip in one of the
+// constants above fails a proof.
 spec fn timestamp(file: [u8], index: Int) -> Int {
   if 0 <= index < file.size / 14 { little_endian(file[14 * index..14 * index + 8]) } else { 0 }
 }
